@@ -11,13 +11,13 @@ pub data Cell { y: Coordinate, x: Coordinate }
 
 Cell is Ordered
 
-pub table Direction | dx: Int | dy: Int {
-  east              | 2       | 0
-  southeast         | 1       | 1
-  southwest         | -1      | 1
-  west              | -2      | 0
-  northwest         | -1      | -1
-  northeast         | 1       | -1
+pub table Direction | dx: Int | dy: Int | arrow: Char {
+  east              | 2       | 0       | '→'
+  southeast         | 1       | 1       | '↘'
+  southwest         | -1      | 1       | '↙'
+  west              | -2      | 0       | '←'
+  northwest         | -1      | -1      | '↖'
+  northeast         | 1       | -1      | '↗'
 }
 
 pub table Direction.opposite(self) -> Direction {
