@@ -17,3 +17,13 @@ pub fn Sea.is_sharp(self, cell: Cell) -> Bool {
 
 // Whether a bubble can rest in this cell.
 pub fn Sea.is_safe(self, cell: Cell) -> Bool { @is_water(cell) and not @is_sharp(cell) }
+
+// The same sea, with rocks in place of its weed.
+pub fn Sea.blunted(self) -> Sea {
+  var tiles = Map<Cell, Tile>()
+  for cell, tile in @tiles {
+    tiles[cell] = if tile == :weed { :rock } else { tile }
+  }
+
+  Sea { tiles }
+}

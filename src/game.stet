@@ -1,0 +1,164 @@
+// The rules of a turn: a bubble rolls, weed may pop it, food drifts, and the snail eats.
+import ./chart { Chart }
+import ./food { Food }
+import ./hex { Cell }
+import ./raft { Bubble, Raft, is_on_rim, is_one_piece, min_bubbles }
+import ./rim { Route }
+import ./sea { Sea }
+
+pub type Game {
+  pub readonly sea: Frozen<Sea>,
+  pub readonly raft: Raft,
+  pub readonly food: List<Food>,
+  pub readonly moves: Size,
+}
+  // No bubble is ever left on a rock, or touching weed.
+  claim is_afloat(@sea, @raft.bubbles)
+
+spec fn is_afloat(sea: Sea, bubbles: [Bubble]) -> Bool {
+  every bubble in bubbles { sea.is_safe(bubble.cell) }
+}
+
+pub type Refusal =
+  | would_split
+  | hemmed_in
+  | out_of_reach
+  | weed_on_the_way(Cell)  // This is where the bubble would pop.
+  | too_few
+
+// What happened in a roll. `meals` has the bubbles that the snail blew.
+pub data Roll { route: Route, is_popped: Bool, meals: List<Bubble> }
+
+// Returns none unless the chart's bubbles make a raft, in safe water.
+pub fn Game.start(chart: Chart) -> Game? {
+  if not chart.bubbles.all(bubble => chart.sea.is_safe(bubble.cell)) { return none }
+  Game { sea: Frozen.of(chart.sea), raft: try Raft.of(chart.bubbles), food: chart.food, moves: 0 }
+}
+
+pub fn Game.is_won(self) -> Bool { @food.is_empty() }
+
+// Returns every route that this bubble is allowed to take, or fails with why there's none.
+pub fn Game.routes(self, index: Size) -> List<Route> {
+  require index < @raft.bubbles.size
+
+  allowed = @reach(index).filter(route => not @would_sink(route.end()))
+  if allowed.is_empty() { fail Refusal.too_few }
+  allowed
+}
+
+// Returns the route that this bubble would take, or fails with why it can't go there.
+pub fn Game.plan(self, index: Size, to: Cell) -> Route {
+  require index < @raft.bubbles.size
+
+  route = @reach(index).first_where(each => each.end() == to) else fail @obstacle(index, to)
+  if @would_sink(to) { fail Refusal.too_few }
+  route
+}
+
+// Rolls a bubble along the rim, as one move.
+pub fn Game.roll(edit self, index: Size, to: Cell) -> Roll {
+  require index < @raft.bubbles.size
+
+  // A refusal costs nothing, and a move counts as one.
+  claim if fails { identical(self, old self) } else { @moves == old @moves + 1 }
+
+  // The raft is in one piece at each cell of the route. Between two cells, the bubble keeps hold of
+  // a neighbor, and the others hold together without it.
+  spec others = (old @raft.bubbles).without(index)
+  spec rolling = (old @raft.bubbles)[index]
+  claim if succeeds {
+    is_one_piece(others)
+      and rim.is_held_route(@sea, others, rolling.cell, result.route)
+      and result.route.end() == to
+      and every cell in result.route.cells { is_one_piece(others + [Bubble { ..rolling, cell }]) }
+  }
+
+  // The bubble pops if and only if it ends up touching weed. The others stay where they were, and
+  // there's one new bubble for each piece of food that has gone.
+  claim if succeeds {
+    result.is_popped == @sea.is_sharp(to)
+      and result.meals.size == old @food.size - @food.size
+      and @raft.bubbles
+        == if result.is_popped {
+          others + result.meals
+        } else {
+          others + [Bubble { ..rolling, cell: to }] + result.meals
+        }
+  }
+
+  // These two reasons are true whenever they're given.
+  claim (fails :would_split) == not is_one_piece(others)
+  claim if fails :too_few { @sea.is_sharp(to) and @raft.bubbles.size - 1 < min_bubbles }
+
+  route = @plan(index, to)
+  is_popped = @sea.is_sharp(to)
+  if is_popped { @raft.pop(index) } else { @raft.shift(index, to) }
+  Roll { route, is_popped, meals: @wait() }
+}
+
+// Lets one move go by, and returns the bubbles that the snail blew. Food that's already within
+// reach is eaten before it can drift away.
+pub fn Game.wait(edit self) -> List<Bubble> {
+  claim @moves == old @moves + 1 and identical(@sea, old @sea)
+  claim @raft.bubbles == old @raft.bubbles + result
+  claim result.size == old @food.size - @food.size
+
+  caught = eat(edit @raft, edit @food, @sea)
+  food.drift(edit @food, @sea)
+  arrived = eat(edit @raft, edit @food, @sea)
+  @moves += 1
+  caught + arrived
+}
+
+// The snail eats all the food that touches the raft, and blows a bubble in each piece's place. That
+// bubble may touch more food.
+fn eat(edit raft: Raft, edit food: List<Food>, sea: Sea) -> List<Bubble> {
+  proved require is_afloat(sea, raft.bubbles)
+  claim is_afloat(sea, raft.bubbles)
+  claim raft.bubbles == old raft.bubbles + result
+  claim result.size == old food.size - food.size
+
+  var blown = List<Bubble>()
+  while food.find_where(piece => is_within_reach(piece, raft, sea)) is some(at) {
+    invariant is_afloat(sea, raft.bubbles)
+    invariant raft.bubbles == old raft.bubbles + blown
+    invariant blown.size == old food.size - food.size
+
+    meal = food.remove(at)
+    bubble = Bubble { name: meal.bubble_name, cell: meal.cell }
+    raft.add(bubble)
+    blown.push(bubble)
+  }
+
+  blown
+}
+
+fn is_within_reach(piece: Food, raft: Raft, sea: Sea) -> Bool {
+  is_on_rim(raft.bubbles, piece.cell) and sea.is_safe(piece.cell)
+}
+
+// Returns the routes that the raft's shape and the sea allow.
+fn Game.reach(self, index: Size) -> List<Route> {
+  require index < @raft.bubbles.size
+
+  others = @raft.others(index)
+  if not raft.holds_together(others) { fail Refusal.would_split }
+  found = rim.routes(@sea, others, @raft.bubbles[index].cell)
+  if found.is_empty() { fail Refusal.hemmed_in }
+  found
+}
+
+fn Game.would_sink(self, to: Cell) -> Bool {
+  @sea.is_sharp(to) and @raft.bubbles.size <= min_bubbles
+}
+
+// Says why a bubble can't reach a cell, by trying again as if the weed were blunt.
+fn Game.obstacle(self, index: Size, to: Cell) -> Refusal {
+  require index < @raft.bubbles.size
+
+  found = rim.routes(@sea.blunted(), @raft.others(index), @raft.bubbles[index].cell)
+  route = found.first_where(each => each.end() == to) else return :out_of_reach
+  :weed_on_the_way(
+    route.cells.first_where(cell => @sea.is_sharp(cell)) else panic("only weed differs")
+  )
+}
