@@ -1,6 +1,6 @@
 // The rules of a turn: a bubble rolls, weed may pop it, food drifts, and the snail eats.
 import ./chart { Chart }
-import ./food { Food }
+import ./food { Food, is_adrift }
 import ./hex { Cell }
 import ./raft { Bubble, Raft, is_on_rim, is_one_piece, min_bubbles }
 import ./rim { Route }
@@ -14,6 +14,7 @@ pub type Game {
 }
   // No bubble is ever left on a rock, or touching weed.
   claim is_afloat(@sea, @raft.bubbles)
+  claim is_adrift(@sea, @food)
 
 spec fn is_afloat(sea: Sea, bubbles: [Bubble]) -> Bool {
   every bubble in bubbles { sea.is_safe(bubble.cell) }
@@ -29,9 +30,12 @@ pub type Refusal =
 // What happened in a roll. `meals` has the bubbles that the snail blew.
 pub data Roll { route: Route, is_popped: Bool, meals: List<Bubble> }
 
-// Returns none unless the chart's bubbles make a raft, in safe water.
+// Returns none unless the chart's bubbles make a raft, and they and the food are in safe water.
+// The food has to start out of reach too, or the first bubble could roll on top of it.
 pub fn Game.start(chart: Chart) -> Game? {
   if not chart.bubbles.all(bubble => chart.sea.is_safe(bubble.cell)) { return none }
+  if not chart.food.all(piece => chart.sea.is_safe(piece.cell)) { return none }
+  if chart.food.any(piece => is_on_rim(chart.bubbles, piece.cell)) { return none }
   Game { sea: Frozen.of(chart.sea), raft: try Raft.of(chart.bubbles), food: chart.food, moves: 0 }
 }
 
@@ -102,25 +106,27 @@ pub fn Game.wait(edit self) -> List<Bubble> {
   claim @moves == old @moves + 1 and identical(@sea, old @sea)
   claim @raft.bubbles == old @raft.bubbles + result
   claim result.size == old @food.size - @food.size
+  claim every piece in @food { not is_on_rim(@raft.bubbles, piece.cell) }
 
-  caught = eat(edit @raft, edit @food, @sea)
+  caught = eat(edit @raft, edit @food, proof_only(@sea))
   food.drift(edit @food, @sea)
-  arrived = eat(edit @raft, edit @food, @sea)
+  arrived = eat(edit @raft, edit @food, proof_only(@sea))
   @moves += 1
   caught + arrived
 }
 
 // The snail eats all the food that touches the raft, and blows a bubble in each piece's place. That
 // bubble may touch more food.
-fn eat(edit raft: Raft, edit food: List<Food>, sea: Sea) -> List<Bubble> {
-  proved require is_afloat(sea, raft.bubbles)
-  claim is_afloat(sea, raft.bubbles)
+fn eat(edit raft: Raft, edit food: List<Food>, sea: ProofOnly<Sea>) -> List<Bubble> {
+  proved require is_afloat(sea, raft.bubbles) and is_adrift(sea, food)
+  claim is_afloat(sea, raft.bubbles) and is_adrift(sea, food)
   claim raft.bubbles == old raft.bubbles + result
   claim result.size == old food.size - food.size
+  claim every piece in food { not is_on_rim(raft.bubbles, piece.cell) }
 
   var blown = List<Bubble>()
-  while food.find_where(piece => is_within_reach(piece, raft, sea)) is some(at) {
-    invariant is_afloat(sea, raft.bubbles)
+  while food.find_where(piece => is_on_rim(raft.bubbles, piece.cell)) is some(at) {
+    invariant is_afloat(sea, raft.bubbles) and is_adrift(sea, food)
     invariant raft.bubbles == old raft.bubbles + blown
     invariant blown.size == old food.size - food.size
 
@@ -131,10 +137,6 @@ fn eat(edit raft: Raft, edit food: List<Food>, sea: Sea) -> List<Bubble> {
   }
 
   blown
-}
-
-fn is_within_reach(piece: Food, raft: Raft, sea: Sea) -> Bool {
-  is_on_rim(raft.bubbles, piece.cell) and sea.is_safe(piece.cell)
 }
 
 // Returns the routes that the raft's shape and the sea allow.

@@ -73,6 +73,11 @@ test "a meal that's about to arrive doesn't pay for a pop" {
   expect game.roll(0, at(1, 1)).is_popped
 }
 
-test "a game can't start with a bubble touching weed" {
+test "a game can't start with a bubble or food touching weed" {
+  expect Game.start(chart.parse("o o o . ← W")) is none
   expect Game.start(chart.parse("o o o W")) is none
+}
+
+test "a game can't start with food on the rim, where a bubble could roll on top of it" {
+  expect Game.start(chart.parse("o o o →\n . . .")) is none
 }
