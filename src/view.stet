@@ -2,6 +2,7 @@
 import ./game { Game }
 import ./hex { Cell, Direction }
 import ./raft { Bubble, covers, is_on_rim }
+import ./rim { Route }
 
 // `code` is a terminal's code for the color.
 table Ink | code: Str {
@@ -94,20 +95,29 @@ fn line_of(marks: [Mark], has_color: Bool) -> Text {
 
 // Lists each bubble that's free to move, with the spots that it can roll to.
 pub fn free_bubbles(game: Game) -> Text {
-  numbered = spots(game)
   var lines = List<Text>()
   for index, bubble in game.raft.bubbles {
-    ends = game.routes(index).map(route => route.end()).sorted() catch _ { continue }
-    safe = ends.filter(cell => not game.sea.is_sharp(cell)).map(cell => spot_number(numbered, cell))
-    sharp = ends.filter(cell => game.sea.is_sharp(cell)).map(cell => spot_number(numbered, cell))
-    var choices = List<Text>()
-    if not safe.is_empty() { choices.push("to {ranges(safe)}") }
-    if not sharp.is_empty() { choices.push("pops at {ranges(sharp)}") }
-    lines.push("  {bubble.name}  {choices.join(", or ")}")
+    routes = game.routes(index) catch _ { continue }
+    lines.push("  {bubble.name} {choices(game, routes)}")
   }
 
   if lines.is_empty() { return "No bubble is free to move." }
   "Free to move:\n{lines.sorted().join("\n")}"
+}
+
+// Says where one bubble's routes lead.
+pub fn choices(game: Game, routes: [Route]) -> Text {
+  numbered = spots(game)
+  var safe = List<Int>(), sharp = List<Int>()
+  for end in routes.map(route => route.end()).sorted() {
+    edit numbers = if game.sea.is_sharp(end) { sharp } else { safe }
+    numbers.push(spot_number(numbered, end))
+  }
+
+  var phrases = List<Text>()
+  if not safe.is_empty() { phrases.push("rolls to {ranges(safe)}") }
+  if not sharp.is_empty() { phrases.push("pops at {ranges(sharp)}") }
+  phrases.join(", or ")
 }
 
 // Shortens rising numbers, so that 1, 2, 3 and 5 become "1-3 5".

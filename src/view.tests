@@ -29,8 +29,12 @@ test "color changes nothing else" {
 }
 
 test "the list has the free bubbles, and says where they would pop" {
-  expect free_bubbles(start(cove)).lines()
-    == ["Free to move:", "  A  to 3, or pops at 4", "  B  to 5-8, or pops at 4", "  D  to 1-3 6-7"]
+  expect free_bubbles(start(cove)).lines() == [
+    "Free to move:",
+    "  A rolls to 3, or pops at 4",
+    "  B rolls to 5-8, or pops at 4",
+    "  D rolls to 1-3 6-7",
+  ]
 }
 
 test "the list says so if nothing can move" {

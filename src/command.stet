@@ -1,0 +1,25 @@
+// Reads a line that the player typed.
+
+pub type Command = roll(bubble: Char, spot: Int) | ask(bubble: Char) | wait | look | help | quit
+
+// No command has a one-letter form, since a letter names a bubble.
+pub fn parse(line: Str) -> Command? {
+  typed = line.upper_ascii()
+  match typed.words().list() {
+    [] | ["LOOK"] => :look
+    ["WAIT"] => :wait
+    ["HELP"] | ["?"] => :help
+    ["QUIT"] => :quit
+    [word] if word.size == 1 => :ask(try letter(word))
+    [word] => :roll(try letter(word.first_bytes(1)), try number(word[1..]))
+    [bubble, spot] | [bubble, "TO", spot] => :roll(try letter(bubble), try number(spot))
+    else => none
+  }
+}
+
+fn letter(word: Str) -> Char? {
+  if word.size == 1 and word[0].is_letter() { Char(word[0]) } else { none }
+}
+
+// The picture puts a ! after the number of a spot that touches weed, so the player may too.
+fn number(word: Str) -> Int? { word.trim_suffix("!").parse_digits(10) }

@@ -1,0 +1,16 @@
+test "a roll can be typed in several ways" {
+  expect parse(each("b 12", "B12", "  b\tto 12 ", "b 12!")) == :roll('B', 12)
+}
+
+test "words are commands, and a lone letter asks about a bubble" {
+  expect parse("Wait") == :wait
+  expect parse("w") == :ask('W')
+  expect parse("") == :look
+}
+
+test "anything else isn't understood" {
+  expect parse(each("7", "7 b", "b -1", "b 1 2", "bb 1", "é", "é1", "b 99999999999999999999"))
+    is none
+}
+
+test "no line panics" (line: Text) { _ = parse(line) }

@@ -1,0 +1,133 @@
+// Answers the player's lines.
+import ./command { Command }
+import ./game { Game, Refusal }
+import ./hex { Cell }
+import ./levels { LevelNumber, level, levels }
+import ./raft { Bubble, min_bubbles }
+import ./view
+
+const help = """
+  Bring the raft up against all the food, in as few moves as you can.
+
+    (A)  a bubble    @A@  the bubble that the snail hangs beneath
+    ###  rock         *→  food, and the way that it drifts after each move
+    \\W/  weed         !   water where a bubble would touch weed, and pop
+     7   a spot on the rim. The spots are numbered afresh after each move.
+
+  A bubble rolls any distance along the rim in one move, as long as the others
+  hold together. It can't squeeze between two bubbles. Each meal becomes a new
+  bubble, and the snail needs {min_bubbles} to float.
+
+    a 7      roll bubble A to spot 7
+    a        say where A can go, or why it can't
+    wait     let the food drift for one move
+    look     draw the sea again
+    quit     stop playing
+  """
+
+// Why a line did nothing.
+type Complaint { message: Text }
+
+pub type Session { number: LevelNumber, game: Game, has_color: Bool }
+
+pub fn Session.new(number: LevelNumber, has_color: Bool) -> Session {
+  Session { number, game: level(number).start(), has_color }
+}
+
+pub fn Session.greeting(self) -> Text {
+  "The Snail's Bubble Raft\n"
+    + "Type a bubble's letter and a spot's number to roll it there, or type help.\n\n"
+    + @introduction()
+}
+
+// Returns none if the player has quit.
+pub fn Session.answer(edit self, line: Str) -> Text? {
+  typed = command.parse(line)
+    else return "I don't understand. Type a letter and a number, such as a 7, or type help."
+
+  @obey(typed) catch complaint { complaint.message }
+}
+
+fn Session.obey(edit self, typed: Command) -> Text? {
+  match typed {
+    :roll(name, spot) => @roll(name, spot)
+    :ask(name) => @describe(name)
+    :wait => @wait()
+    :look => @scene()
+    :help => help
+    :quit => none
+  }
+}
+
+fn Session.roll(edit self, name: Char, spot: Int) -> Text {
+  @refuse_if_won()
+  index = @find_bubble(name)
+  spots = view.spots(@game)
+  to = spots.get(spot - 1) else fail Complaint { message: "There's no spot {spot} on the rim." }
+  roll = @game.roll(index, to) catch refusal {
+    fail Complaint { message: "{name} can't go to {spot}: {reason(refusal, spots)}." }
+  }
+
+  steps = (roll.route.cells.size - 1).with_noun("cell", "cells")
+  ending = if roll.is_popped { ", touches the weed and pops!" } else { "." }
+  @report("{name} rolls {steps}{ending}", roll.meals)
+}
+
+fn Session.wait(edit self) -> Text {
+  @refuse_if_won()
+  meals = @game.wait()
+  @report("The snail waits.", meals)
+}
+
+fn Session.describe(self, name: Char) -> Text {
+  @refuse_if_won()
+  routes = @game.routes(@find_bubble(name)) catch Refusal(refusal) {
+    return "{name} can't move: {reason(refusal, view.spots(@game))}."
+  }
+
+  "{name} {view.choices(@game, routes)}."
+}
+
+fn Session.find_bubble(self, name: Char) -> Size {
+  @game.raft.bubbles.find_where(bubble => bubble.name == name)
+    else fail Complaint { message: "There's no bubble {name}." }
+}
+
+fn Session.refuse_if_won(self) {
+  if @game.is_won() {
+    fail Complaint { message: "The snail has eaten all the food here." }
+  }
+}
+
+fn reason(refusal: Refusal, spots: [Cell]) -> Text {
+  match refusal {
+    :would_split => "the raft would come apart without it"
+    :hemmed_in => "it has no room to roll"
+    :out_of_reach => "it has no way there along the rim of the other bubbles"
+    :weed_on_the_way(cell) => "the weed would pop it on the way, at {view.spot_number(spots, cell)}"
+    :too_few => "it would pop, and the snail needs {min_bubbles} bubbles to float"
+  }
+}
+
+fn Session.report(self, event: Str, meals: [Bubble]) -> Text {
+  eaten = meals.map(bubble => "The snail eats, and blows bubble {bubble.name}.\n").join("")
+  "{event}\n{eaten}\n{@scene()}"
+}
+
+fn Session.introduction(self) -> Text {
+  puzzle = level(@number)
+  "Level {@number} of {levels.size}: {puzzle.name}\n{puzzle.advice}\n\n{@scene()}"
+}
+
+fn Session.scene(self) -> Text {
+  counts = "Moves: {@game.moves} (par {level(@number).par})   "
+    + "Bubbles: {@game.raft.bubbles.size} (needs {min_bubbles})   Food left: {@game.food.size}"
+  last = if @game.is_won() { @verdict() } else { view.free_bubbles(@game) }
+  "{view.draw(@game, @has_color)}\n\n{counts}\n{last}"
+}
+
+fn Session.verdict(self) -> Text {
+  extra = @game.moves - level(@number).par
+  score = if extra == 0 { "It can't be done in fewer!" } else { "That's {extra} over par." }
+  "The snail is fed, in {@game.moves} moves. {score}"
+}
