@@ -1,6 +1,17 @@
 // Reads a line that the player typed.
 
-pub type Command = roll(bubble: Char, spot: Int) | ask(bubble: Char) | wait | look | help | quit
+pub type Command =
+  | roll(bubble: Char, spot: Int)
+  | ask(bubble: Char)
+  | wait
+  | undo
+  | restart
+  | next
+  | level(Int)
+  | levels
+  | look
+  | help
+  | quit
 
 // No command has a one-letter form, since a letter names a bubble.
 pub fn parse(line: Str) -> Command? {
@@ -8,6 +19,11 @@ pub fn parse(line: Str) -> Command? {
   match typed.words().list() {
     [] | ["LOOK"] => :look
     ["WAIT"] => :wait
+    ["UNDO"] => :undo
+    ["RESTART"] => :restart
+    ["NEXT"] => :next
+    ["LEVEL", digits] => :level(try digits.parse_digits(10))
+    ["LEVELS"] | ["LEVEL"] => :levels
     ["HELP"] | ["?"] => :help
     ["QUIT"] => :quit
     [word] if word.size == 1 => :ask(try letter(word))

@@ -21,6 +21,10 @@ const help = """
     a 7      roll bubble A to spot 7
     a        say where A can go, or why it can't
     wait     let the food drift for one move
+    undo     take back a move
+    restart  start this level again
+    next     go on to the next level
+    levels   list the levels, and level 3 goes to the third
     look     draw the sea again
     quit     stop playing
   """
@@ -28,7 +32,12 @@ const help = """
 // Why a line did nothing.
 type Complaint { message: Text }
 
-pub type Session { number: LevelNumber, game: Game, has_color: Bool }
+pub type Session {
+  number: LevelNumber,
+  game: Game,
+  past: List<Game> = [],  // This has the game as it was before each move.
+  has_color: Bool,
+}
 
 pub fn Session.new(number: LevelNumber, has_color: Bool) -> Session {
   Session { number, game: level(number).start(), has_color }
@@ -53,6 +62,12 @@ fn Session.obey(edit self, typed: Command) -> Text? {
     :roll(name, spot) => @roll(name, spot)
     :ask(name) => @describe(name)
     :wait => @wait()
+    :undo => @undo()
+    :restart => @go_to(@number)
+    :next if @number == levels.size => "This is the last level. Type levels to choose another."
+    :next => @go_to(@number + 1)
+    :level(number) => @go_to(number)
+    :levels => level_list()
     :look => @scene()
     :help => help
     :quit => none
@@ -64,10 +79,12 @@ fn Session.roll(edit self, name: Char, spot: Int) -> Text {
   index = @find_bubble(name)
   spots = view.spots(@game)
   to = spots.get(spot - 1) else fail Complaint { message: "There's no spot {spot} on the rim." }
+  before = copy @game
   roll = @game.roll(index, to) catch refusal {
     fail Complaint { message: "{name} can't go to {spot}: {reason(refusal, spots)}." }
   }
 
+  @past.push(before)
   steps = (roll.route.cells.size - 1).with_noun("cell", "cells")
   ending = if roll.is_popped { ", touches the weed and pops!" } else { "." }
   @report("{name} rolls {steps}{ending}", roll.meals)
@@ -75,8 +92,28 @@ fn Session.roll(edit self, name: Char, spot: Int) -> Text {
 
 fn Session.wait(edit self) -> Text {
   @refuse_if_won()
+  @past.push(@game)
   meals = @game.wait()
   @report("The snail waits.", meals)
+}
+
+fn Session.undo(edit self) -> Text {
+  @game = @past.pop() else fail Complaint { message: "There's no move to take back." }
+  "The move is taken back.\n\n{@scene()}"
+}
+
+fn Session.go_to(edit self, wanted: Int) -> Text {
+  number = LevelNumber.of(wanted)
+    else fail Complaint { message: "The levels go from 1 to {levels.size}." }
+
+  self = Session(number, @has_color)
+  @introduction()
+}
+
+fn level_list() -> Text {
+  List
+    .filled_by(levels.size, i => "  level {i + 1}  {levels[i].name} (par {levels[i].par})")
+    .join("\n")
 }
 
 fn Session.describe(self, name: Char) -> Text {
@@ -95,7 +132,7 @@ fn Session.find_bubble(self, name: Char) -> Size {
 
 fn Session.refuse_if_won(self) {
   if @game.is_won() {
-    fail Complaint { message: "The snail has eaten all the food here." }
+    fail Complaint { message: "The snail has eaten all the food here. Try next, undo or restart." }
   }
 }
 
@@ -129,5 +166,11 @@ fn Session.scene(self) -> Text {
 fn Session.verdict(self) -> Text {
   extra = @game.moves - level(@number).par
   score = if extra == 0 { "It can't be done in fewer!" } else { "That's {extra} over par." }
-  "The snail is fed, in {@game.moves} moves. {score}"
+  onward = if @number < levels.size {
+    "Type next to go on, or restart to try again."
+  } else {
+    "That was the last level. The snail drifts off into the sunset."
+  }
+
+  "The snail is fed, in {@game.moves} moves. {score}\n{onward}"
 }

@@ -1,4 +1,5 @@
 import ./chart
+import ./solver
 
 fn playing(picture: Str) -> Session {
   game = Game.start(chart.parse(picture)) else panic("not a raft")
@@ -54,4 +55,79 @@ test "waiting counts as a move, and nothing moves once the food is gone" {
   expect reply.contains("The snail is fed, in 4 moves. That's 1 over par.")
   expect first_line(session.answer(each("wait", "a 1", "a"))).starts_with("The snail has eaten all")
   expect session.game.moves == 4
+}
+
+test "undo takes back a pop, a wait and the count, and skips refused moves" {
+  var session = playing(cove)
+  start = session.scene()
+  _ = session.answer("a 4")
+  popped = session.scene()
+  for line in ["wait", "c 1", "undo"] { _ = session.answer(line) }
+  expect session.scene() == popped
+  _ = session.answer("undo")
+  expect session.scene() == start
+  expect session.answer("undo") == "There's no move to take back."
+}
+
+test "a level starts afresh, with nothing to undo" {
+  (line, heading) = each(
+    ("restart", "Level 2 of 7: The Strait"),
+    ("next", "Level 3 of 7: Sawgrass"),
+    ("level 7", "Level 7 of 7: The Long Voyage"),
+  )
+
+  var session = Session(2, has_color: false)
+  _ = session.answer("wait")
+  expect first_line(session.answer(line)) == heading
+  expect session.game.moves == 0 and session.past.is_empty()
+}
+
+test "there are no levels but those that are listed" {
+  var session = Session(7, has_color: false)
+  expect first_line(session.answer("levels")) == "  level 1  Open Water (par 3)"
+  expect session.answer(each("level 0", "level 8")) == "The levels go from 1 to 7."
+  expect session.answer("next") == "This is the last level. Type levels to choose another."
+}
+
+test "typing the solver's moves wins each level in par, on lines that fit in 80 columns" {
+  set_time_limit(120s)
+  var session = Session(each(1..=levels.size), has_color: false)
+  var transcript = "{session.greeting()}\n{help}\n"
+  for move in solver.solve(session.game) else panic("it can't be won") {
+    line = match move {
+      :wait => "wait"
+      :roll(from, to) => {
+        bubble = session.game.raft.bubbles[solver.bubble_at(session.game, from)]
+        "{bubble.name} {view.spot_number(view.spots(session.game), to)}"
+      }
+    }
+
+    transcript += "{session.answer(line) else panic("it quit")}\n"
+  }
+
+  expect transcript.contains("It can't be done in fewer!")
+  expect transcript.lines().all(line => line.char_count() <= 80)
+}
+
+type Letter = u8 where 'A' <= it <= 'H'
+type Spot = Int where 0 <= it <= 14
+
+test "a typed roll is accepted just if the list offered it" (
+  number: LevelNumber,
+  tries: List<(Letter, Spot)>,
+) {
+  var session = Session(number, has_color: false)
+  for (letter, spot) in tries {
+    offer = session.scene().lines().first_where(line => line.starts_with("  {Char(letter)} "))
+    is_offered = (offer else "").replace(",", "").words().any(word => {
+      (low, high) = word.cut('-')
+      low.to_int() is some(first)
+        and (high else low).to_int() is some(last)
+        and first <= spot <= last
+    })
+
+    moves = session.game.moves
+    _ = session.answer("{Char(letter)} {spot}")
+    expect session.game.moves == if is_offered { moves + 1 } else { moves }
+  }
 }
