@@ -17,7 +17,9 @@ pub type Game {
   claim is_adrift(@sea, @food)
 
 spec fn is_afloat(sea: Sea, bubbles: [Bubble]) -> Bool {
-  every bubble in bubbles { sea.is_safe(bubble.cell) }
+  every bubble in bubbles {
+    sea.tiles.get(bubble.cell) == :water and not sea.is_sharp(bubble.cell)
+  }
 }
 
 pub type Refusal =
@@ -65,6 +67,7 @@ pub fn Game.roll(edit self, index: Size, to: Cell) -> Roll {
 
   // A refusal costs nothing, and a move counts as one.
   claim if fails { identical(self, old self) } else { @moves == old @moves + 1 }
+  claim identical(@sea, old @sea)
 
   // The raft is in one piece at each cell of the route. Between two cells, the bubble keeps hold of
   // a neighbor, and the others hold together without it.
@@ -89,6 +92,9 @@ pub fn Game.roll(edit self, index: Size, to: Cell) -> Roll {
           others + [Bubble { ..rolling, cell: to }] + result.meals
         }
   }
+
+  // A pop that would leave too few is refused, even if a meal would follow it.
+  claim if @sea.is_sharp(to) and others.size < min_bubbles { fails }
 
   // These two reasons are true whenever they're given.
   claim (fails :would_split) == not is_one_piece(others)
