@@ -1,0 +1,24 @@
+#!/bin/sh
+# Plays the built program, $PROGRAM.
+set -e
+
+expect_line() {
+  grep -qxF -- "$1" out || { echo "expected the line '$1' in:"; tail -40 out; exit 1; }
+}
+
+# The game in README.md.
+printf 'b 6\nc 4\na 7\nc 6\nquit\n' | "$PROGRAM" > out
+expect_line "C can't go to 4: the raft would come apart without it."
+expect_line "The snail eats, and blows bubble D."
+expect_line "The snail is fed, in 3 moves. It can't be done in fewer!"
+
+# A long game is counted, and can be taken back to its start.
+{ yes wait | head -20000; yes undo | head -20001; } | "$PROGRAM" | grep -e Moves -e 'no move' > out
+expect_line "Moves: 20000 (par 3)   Bubbles: 3 (needs 3)   Food left: 1"
+test "$(tail -2 out)" = "Moves: 0 (par 3)   Bubbles: 3 (needs 3)   Food left: 1
+There's no move to take back."
+
+# A line of ten million bytes is just a line that isn't understood.
+{ head -c 10000000 /dev/zero | tr '\0' a; printf '\nb 6\n'; } | "$PROGRAM" > out
+expect_line "I don't understand. Type a letter and a number, such as a 7, or type help."
+expect_line "B rolls 3 cells."
