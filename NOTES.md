@@ -16,3 +16,20 @@
 5. A refused move costs me nothing, and every other move counts as exactly one.
 6. The moves that are listed are exactly the moves that I can make.
 7. Every level can be won, and its par is the fewest moves that do it.
+
+## Other rules that a player would notice
+- A move goes in this order: the roll and any pop, eating, the food's drift, and eating again. So
+  food that a roll reaches can't get away, and a meal that's about to arrive doesn't pay for a pop.
+- Food is only eaten by a raft at rest, and not by a bubble that rolls past it. A new bubble that
+  touches more food makes another meal in the same move.
+- Food drifts one cell a move, in a straight line. It spends a move turning around when it meets a
+  rock, the edge of the sea, other food or water that touches weed. Pieces drift one after another,
+  in the reading order of where they began.
+- A bubble takes the shortest way that misses the weed. If there's none, the move is refused, and
+  the reason names the spot where it would pop. A bubble only pops where the player sends it.
+- Weed is still there, and as sharp, after a pop. The edge of the sea is like rock.
+- The snail crawls to the bubble nearest the raft's middle, and never stops a bubble from moving.
+- A bubble keeps its letter, and a popped bubble's letter isn't used again.
+- A level can become impossible to win, and the game doesn't say so. Undo takes a move back whole,
+  with its pop, its meals and its place in the count.
+- Any level can be chosen at any time, and nothing is saved between runs.
