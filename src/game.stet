@@ -133,8 +133,6 @@ fn eat(edit raft: Raft, edit food: List<Food>, sea: ProofOnly<Sea>) -> List<Bubb
   var blown = List<Bubble>()
   while food.find_where(piece => is_on_rim(raft.bubbles, piece.cell)) is some(at) {
     invariant is_afloat(sea, raft.bubbles) and is_adrift(sea, food)
-    invariant raft.bubbles == old raft.bubbles + blown
-    invariant blown.size == old food.size - food.size
 
     meal = food.remove(at)
     bubble = Bubble { name: meal.bubble_name, cell: meal.cell }

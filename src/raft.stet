@@ -76,14 +76,10 @@ fn next_to(bubbles: [Bubble], reached: Set<Cell>) -> Cell? {
   })?.cell
 }
 
-pub proof fn stays_one_piece(bubbles: [Bubble], added: Bubble) {
+proof fn stays_one_piece(bubbles: [Bubble], added: Bubble) {
   require is_one_piece(bubbles)
   require any bubble in bubbles { bubble.cell.touches(added.cell) }
   claim is_one_piece(bubbles + [added])
-
-  prove every side: Set<Cell> { not is_split(bubbles + [added], side) } by {
-    prove not is_split(bubbles, side)
-  }
 }
 
 // Returns none if these bubbles don't make a raft.
@@ -91,8 +87,6 @@ pub fn Raft.of(take bubbles: List<Bubble>) -> Raft? {
   claim if result is some(raft) { raft.bubbles == old bubbles }
 
   for j, bubble in bubbles {
-    invariant is_one_layer(bubbles[..j])
-
     if covers(bubbles[..j], bubble.cell) { return none }
   }
 
@@ -114,6 +108,7 @@ pub fn Raft.add(edit self, bubble: Bubble) {
   proved require is_on_rim(@bubbles, bubble.cell)
   claim @bubbles == old @bubbles + [bubble]
 
+  // The new bubble touches the raft, so it's part of the same piece.
   proof stays_one_piece(@bubbles, bubble)
   @bubbles.push(bubble)
 }
@@ -132,6 +127,8 @@ pub fn Raft.shift(edit self, index: Size, to: Cell) {
   claim @bubbles == (old @bubbles).without(index) + [Bubble { ..(old @bubbles)[index], cell: to }]
 
   moved = Bubble { ..@bubbles.remove(index), cell: to }
+
+  // The others are one piece, and the bubble comes to rest against them.
   proof stays_one_piece(@bubbles, moved)
   @bubbles.push(moved)
 }

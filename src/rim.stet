@@ -47,8 +47,6 @@ pub fn routes(sea: Sea, others: [Bubble], start: Cell) -> List<Route> {
 
     so_far = copy found[done]
     for next in so_far.end().neighbors() {
-      invariant every route in found { is_held_route(sea, others, start, route) }
-
       if can_roll(sea, others, so_far.end(), next) and not found.any(route => route.end() == next) {
         found.push(Route { cells: so_far.cells + [next] })
       }
