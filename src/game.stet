@@ -75,7 +75,7 @@ pub fn Game.roll(edit self, index: Size, to: Cell) -> Roll {
   spec rolling = (old @raft.bubbles)[index]
   claim if succeeds {
     is_one_piece(others)
-      and rim.is_held_route(@sea, others, rolling.cell, result.route)
+      and rim.is_fair_route(@sea, others, rolling.cell, result.route)
       and result.route.end() == to
       and every cell in result.route.cells { is_one_piece(others + [Bubble { ..rolling, cell }]) }
   }
