@@ -101,6 +101,12 @@ pub fn Game.roll(edit self, index: Size, to: Cell) -> Roll {
   claim if fails :too_few { @sea.is_sharp(to) and @raft.bubbles.size - 1 < min_bubbles }
 
   route = @plan(index, to)
+
+  // At each cell of its route, the bubble touches the others.
+  prove every cell in route.cells { is_one_piece(others + [Bubble { ..rolling, cell }]) } by {
+    raft.stays_one_piece(others, Bubble { ..rolling, cell })
+  }
+
   is_popped = @sea.is_sharp(to)
   if is_popped { @raft.pop(index) } else { @raft.shift(index, to) }
   Roll { route, is_popped, meals: @wait() }

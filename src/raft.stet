@@ -76,7 +76,7 @@ fn next_to(bubbles: [Bubble], reached: Set<Cell>) -> Cell? {
   })?.cell
 }
 
-proof fn stays_one_piece(bubbles: [Bubble], added: Bubble) {
+pub proof fn stays_one_piece(bubbles: [Bubble], added: Bubble) {
   require is_one_piece(bubbles)
   require any bubble in bubbles { bubble.cell.touches(added.cell) }
   claim is_one_piece(bubbles + [added])

@@ -49,25 +49,117 @@ pub spec fn is_fair_route(sea: Sea, others: [Bubble], start: Cell, route: Route)
   }
 }
 
+// Some fair route, however long, leads from `start` to this other cell.
+pub spec fn can_reach(sea: Sea, others: [Bubble], start: Cell, to: Cell) -> Bool {
+  to != start and any route: Route {
+    is_fair_route(sea, others, start, route) and route.end() == to
+  }
+}
+
+// No fair route gets to the same cell in fewer steps.
+pub spec fn is_shortest(sea: Sea, others: [Bubble], start: Cell, route: Route) -> Bool {
+  every other: Route {
+    if is_fair_route(sea, others, start, other) and other.end() == route.end() {
+      route.cells.size <= other.cells.size
+    }
+  }
+}
+
 // Returns a shortest route to each other cell that a bubble can roll to from `start`.
 pub fn routes(sea: Sea, others: [Bubble], start: Cell) -> List<Route> {
   claim every route in result {
-    is_fair_route(sea, others, start, route) and route.end() != start
+    is_fair_route(sea, others, start, route) and is_shortest(sea, others, start, route)
   }
+
+  claim every to: Cell { leads_to(result, to) == can_reach(sea, others, start, to) }
+  claim has_distinct_ends(result)
 
   var found: List<Route> = [Route { cells: [start] }], done: Size = 0
   while done < found.size {
     invariant every route in found { is_fair_route(sea, others, start, route) }
+    invariant found.size > 0 and found[0].cells == [start] and has_distinct_ends(found)
+    invariant done <= found.size
+      and every i in 0..done { is_explored(sea, others, found, found[i]) }
+    invariant is_shortest_first(found)
+    invariant if done < found.size {
+      every route in found { route.cells.size <= found[done].cells.size + 1 }
+    }
 
     so_far = copy found[done]
-    for next in so_far.end().neighbors() {
+    for at, next in so_far.end().neighbors() {
+      invariant every route in found { is_fair_route(sea, others, start, route) }
+      invariant done < found.size and found[done] == so_far
+      invariant found[0].cells == [start] and has_distinct_ends(found)
+      invariant every i in 0..done { is_explored(sea, others, found, found[i]) }
+      invariant is_shortest_first(found)
+      invariant every route in found { route.cells.size <= so_far.cells.size + 1 }
+      invariant every cell in so_far.end().neighbors()[..at] {
+        if is_fair_step(sea, others, so_far.end(), cell) { leads_to(found, cell) }
+      }
+
       if can_roll(sea, others, so_far.end(), next) and not found.any(route => route.end() == next) {
         found.push(Route { cells: so_far.cells + [next] })
       }
     }
 
+    prove is_explored(sea, others, found, so_far)
     done += 1
   }
 
+  prove every other: Route {
+    if is_fair_route(sea, others, start, other) {
+      leads_within(found, other.end(), other.cells.size)
+    }
+  } by {
+    misses_nothing(sea, others, start, found, other, other.cells.size - 1)
+  }
+
   found.filter(route => route.end() != start)
+}
+
+pub spec fn leads_to(found: [Route], to: Cell) -> Bool {
+  any route in found { route.end() == to }
+}
+
+pub spec fn has_distinct_ends(found: [Route]) -> Bool {
+  every j in 0..found.size {
+    every i in 0..j { found[i].end() != found[j].end() }
+  }
+}
+
+spec fn leads_within(found: [Route], to: Cell, max_cells: Int) -> Bool {
+  any route in found { route.end() == to and route.cells.size <= max_cells }
+}
+
+spec fn is_shortest_first(found: [Route]) -> Bool {
+  every j in 0..found.size {
+    every i in 0..j { found[i].cells.size <= found[j].cells.size }
+  }
+}
+
+// Each cell that's one fair step past this route has been found, by a route no longer than that.
+spec fn is_explored(sea: Sea, others: [Bubble], found: [Route], route: Route) -> Bool {
+  every next: Cell {
+    if is_fair_step(sea, others, route.end(), next) {
+      leads_within(found, next, route.cells.size + 1)
+    }
+  }
+}
+
+// Once every route that was found has been explored, the search has kept up with any fair route,
+// cell by cell.
+proof fn misses_nothing(
+  sea: Sea,
+  others: [Bubble],
+  start: Cell,
+  found: [Route],
+  other: Route,
+  at: Int,
+) {
+  require leads_within(found, start, 1),
+    every route in found { is_explored(sea, others, found, route) }
+  require is_fair_route(sea, others, start, other), 0 <= at < other.cells.size
+  claim leads_within(found, other.cells[at], at + 1)
+
+  if at > 0 { misses_nothing(sea, others, start, found, other, at - 1) }
 }
