@@ -43,9 +43,29 @@ pub fn Game.start(chart: Chart) -> Game? {
 
 pub fn Game.is_won(self) -> Bool { @food.is_empty() }
 
+// The rules allow this move: the other bubbles hold together, there's a fair way there along their
+// rim, and the snail still floats if the bubble pops.
+spec fn is_fair_move(sea: Sea, bubbles: [Bubble], index: Size, to: Cell) -> Bool {
+  can_get_to(sea, bubbles, index, to) and not (sea.is_sharp(to) and bubbles.size - 1 < min_bubbles)
+}
+
+spec fn can_get_to(sea: Sea, bubbles: [Bubble], index: Size, to: Cell) -> Bool {
+  index < bubbles.size
+    and is_one_piece(bubbles.without(index))
+    and rim.can_reach(sea, bubbles.without(index), bubbles[index].cell, to)
+}
+
 // Returns every route that this bubble is allowed to take, or fails with why there's none.
 pub fn Game.routes(self, index: Size) -> List<Route> {
   require index < @raft.bubbles.size
+
+  // Each fair move is listed once, and nothing else is.
+  claim succeeds == any to: Cell { is_fair_move(@sea, @raft.bubbles, index, to) }
+  claim if succeeds {
+    rim.has_distinct_ends(result) and every to: Cell {
+      rim.leads_to(result, to) == is_fair_move(@sea, @raft.bubbles, index, to)
+    }
+  }
 
   allowed = @reach(index).filter(route => not @would_sink(route.end()))
   if allowed.is_empty() { fail Refusal.too_few }
@@ -65,6 +85,9 @@ pub fn Game.plan(self, index: Size, to: Cell) -> Route {
 pub fn Game.roll(edit self, index: Size, to: Cell) -> Roll {
   require index < @raft.bubbles.size
 
+  // Every fair move is allowed, and no other.
+  claim succeeds == is_fair_move(@sea, old @raft.bubbles, index, to)
+
   // A refusal costs nothing, and a move counts as one.
   claim if fails { identical(self, old self) } else { @moves == old @moves + 1 }
   claim identical(@sea, old @sea)
@@ -79,6 +102,8 @@ pub fn Game.roll(edit self, index: Size, to: Cell) -> Roll {
       and result.route.end() == to
       and every cell in result.route.cells { is_one_piece(others + [Bubble { ..rolling, cell }]) }
   }
+
+  claim if succeeds { rim.is_shortest(@sea, others, rolling.cell, result.route) }
 
   // The bubble pops if and only if it ends up touching weed. The others stay where they were, and
   // there's one new bubble for each piece of food that has gone.
