@@ -55,6 +55,12 @@ spec fn can_get_to(sea: Sea, bubbles: [Bubble], index: Size, to: Cell) -> Bool {
     and rim.can_reach(sea, bubbles.without(index), bubbles[index].cell, to)
 }
 
+spec fn is_hemmed_in(sea: Sea, bubbles: [Bubble], index: Size) -> Bool {
+  index < bubbles.size
+    and is_one_piece(bubbles.without(index))
+    and every to: Cell { not can_get_to(sea, bubbles, index, to) }
+}
+
 // Returns every route that this bubble is allowed to take, or fails with why there's none.
 pub fn Game.routes(self, index: Size) -> List<Route> {
   require index < @raft.bubbles.size
@@ -66,6 +72,11 @@ pub fn Game.routes(self, index: Size) -> List<Route> {
       rim.leads_to(result, to) == is_fair_move(@sea, @raft.bubbles, index, to)
     }
   }
+
+  // The reason for having no move is the true one.
+  claim (fails :would_split) == not is_one_piece(@raft.bubbles.without(index))
+  claim (fails :hemmed_in) == is_hemmed_in(@sea, @raft.bubbles, index)
+  claim succeeds or fails :would_split | :hemmed_in | :too_few
 
   allowed = @reach(index).filter(route => not @would_sink(route.end()))
   if allowed.is_empty() { fail Refusal.too_few }
@@ -121,9 +132,19 @@ pub fn Game.roll(edit self, index: Size, to: Cell) -> Roll {
   // A pop that would leave too few is refused, even if a meal would follow it.
   claim if @sea.is_sharp(to) and others.size < min_bubbles { fails }
 
-  // These two reasons are true whenever they're given.
+  // Each reason is true whenever it's given, and the first three are given whenever they're true.
   claim (fails :would_split) == not is_one_piece(others)
-  claim if fails :too_few { @sea.is_sharp(to) and @raft.bubbles.size - 1 < min_bubbles }
+  claim (fails :hemmed_in) == is_hemmed_in(@sea, old @raft.bubbles, index)
+  claim (fails :too_few)
+    == (can_get_to(@sea, old @raft.bubbles, index, to)
+      and @sea.is_sharp(to)
+      and others.size < min_bubbles)
+
+  claim if fails :weed_on_the_way(cell) {
+    rim.pops_on_the_way(@sea, others, rolling.cell, to, cell)
+  }
+
+  claim if fails :out_of_reach { not rim.can_reach(@sea.blunted(), others, rolling.cell, to) }
 
   route = @plan(index, to)
 
@@ -193,9 +214,26 @@ fn Game.would_sink(self, to: Cell) -> Bool {
 fn Game.obstacle(self, index: Size, to: Cell) -> Refusal {
   require index < @raft.bubbles.size
 
+  spec others = @raft.bubbles.without(index)
+  spec start = @raft.bubbles[index].cell
+  proved require not rim.can_reach(@sea, others, start, to)
+  claim match result {
+    :out_of_reach => not rim.can_reach(@sea.blunted(), others, start, to)
+    :weed_on_the_way(cell) => rim.pops_on_the_way(@sea, others, start, to, cell)
+    else => false
+  }
+
   found = rim.routes(@sea.blunted(), @raft.others(index), @raft.bubbles[index].cell)
   route = found.first_where(each => each.end() == to) else return :out_of_reach
-  :weed_on_the_way(
-    route.cells.first_where(cell => @sea.is_sharp(cell)) else panic("only weed differs")
-  )
+
+  // The panic is never reached, since a route that met no weed would be fair in the real sea.
+  prove route.cells.any(cell => @sea.is_sharp(cell)) by {
+    if not route.cells.any(cell => @sea.is_sharp(cell)) {
+      rim.fair_until_weed(@sea, others, start, route, route.cells.size - 1)
+    }
+  }
+
+  at = route.cells.find_where(cell => @sea.is_sharp(cell)) else panic("only weed differs")
+  proof rim.fair_until_weed(@sea, others, start, route, at)
+  :weed_on_the_way(route.cells[at])
 }

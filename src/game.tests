@@ -81,3 +81,10 @@ test "a game can't start with a bubble or food touching weed" {
 test "a game can't start with food on the rim, where a bubble could roll on top of it" {
   expect Game.start(chart.parse("o o o →\n . . .")) is none
 }
+
+test "a pop that would sink the snail says so, even if the bubble has other moves" {
+  var game = start(". . W . .\n . . . . .\n. o o o .\n . . . . .")
+  expect game.roll(0, at(3, 1)) fails :too_few
+  expect game.routes(0).map(route => route.end()).sorted()
+    == [at(7, 1), at(8, 2), at(3, 3), at(5, 3), at(7, 3)]
+}

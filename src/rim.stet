@@ -56,6 +56,16 @@ pub spec fn can_reach(sea: Sea, others: [Bubble], start: Cell, to: Cell) -> Bool
   }
 }
 
+// But for the weed, a bubble could roll to `to` by way of `cell`. It can get that far, and pops
+// there.
+pub spec fn pops_on_the_way(sea: Sea, others: [Bubble], start: Cell, to: Cell, cell: Cell) -> Bool {
+  sea.is_sharp(cell) and can_reach(sea, others, start, cell) and any route: Route {
+    is_fair_route(sea.blunted(), others, start, route)
+      and route.end() == to
+      and route.cells.has(cell)
+  }
+}
+
 // No fair route gets to the same cell in fewer steps.
 pub spec fn is_shortest(sea: Sea, others: [Bubble], start: Cell, route: Route) -> Bool {
   every other: Route {
@@ -162,4 +172,22 @@ proof fn misses_nothing(
   claim leads_within(found, other.cells[at], at + 1)
 
   if at > 0 { misses_nothing(sea, others, start, found, other, at - 1) }
+}
+
+// A route that ignores the weed is fair in the real sea too, as far as the first cell that touches
+// any.
+pub proof fn fair_until_weed(sea: Sea, others: [Bubble], start: Cell, route: Route, last: Size) {
+  require is_fair_route(sea.blunted(), others, start, route), last < route.cells.size
+  require every i in 0..last { not sea.is_sharp(route.cells[i]) }
+  claim route.cells[last] == start or can_reach(sea, others, start, route.cells[last])
+
+  prove every i in 1..=last {
+    is_fair_step(sea, others, route.cells[i - 1], route.cells[i])
+  } by {
+    prove is_fair_step(sea.blunted(), others, route.cells[i - 1], route.cells[i])
+    prove sea.blunted().is_water(route.cells[i])
+    prove sea.is_water(route.cells[i])
+  }
+
+  prove is_fair_route(sea, others, start, Route { cells: route.cells[..last + 1] })
 }

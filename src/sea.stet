@@ -20,6 +20,10 @@ pub fn Sea.is_safe(self, cell: Cell) -> Bool { @is_water(cell) and not @is_sharp
 
 // The same sea, with rocks in place of its weed.
 pub fn Sea.blunted(self) -> Sea {
+  claim every cell: Cell {
+    result.is_water(cell) == @is_water(cell) and not result.is_sharp(cell)
+  }
+
   var tiles = Map<Cell, Tile>()
   for cell, tile in @tiles {
     tiles[cell] = if tile == :weed { :rock } else { tile }
