@@ -1,8 +1,8 @@
 // The rules of a turn: a bubble rolls, weed may pop it, food drifts, and the snail eats.
 import ./chart { Chart }
-import ./food { Food, is_adrift }
+import ./food { Food, drift, is_adrift, is_spread_out }
 import ./hex { Cell }
-import ./raft { Bubble, Raft, is_on_rim, is_one_piece, min_bubbles }
+import ./raft { Bubble, Raft, covers, is_on_rim, is_one_piece, min_bubbles }
 import ./rim { Route }
 import ./sea { Sea }
 
@@ -12,13 +12,26 @@ pub type Game {
   pub readonly food: List<Food>,
   pub readonly moves: Size,
 }
-  // No bubble is ever left on a rock, or touching weed.
-  claim is_afloat(@sea, @raft.bubbles)
-  claim is_adrift(@sea, @food)
+  claim is_laid_out(@sea, @raft.bubbles, @food)
+  claim is_out_of_reach(@raft.bubbles, @food)
+
+// No bubble or food is on a rock or touching weed, and no food shares its cell with anything.
+spec fn is_laid_out(sea: Sea, bubbles: [Bubble], food: [Food]) -> Bool {
+  is_afloat(sea, bubbles) and is_adrift(sea, food) and is_spread_out(food) and every piece in food {
+    every bubble in bubbles { bubble.cell != piece.cell }
+  }
+}
 
 spec fn is_afloat(sea: Sea, bubbles: [Bubble]) -> Bool {
   every bubble in bubbles {
     sea.tiles.get(bubble.cell) == :water and not sea.is_sharp(bubble.cell)
+  }
+}
+
+// No food is left touching the raft.
+spec fn is_out_of_reach(bubbles: [Bubble], food: [Food]) -> Bool {
+  every piece in food {
+    every bubble in bubbles { not bubble.cell.touches(piece.cell) }
   }
 }
 
@@ -33,11 +46,23 @@ pub type Refusal =
 pub data Roll { route: Route, is_popped: Bool, meals: List<Bubble> }
 
 // Returns none unless the chart's bubbles make a raft, and they and the food are in safe water.
-// The food has to start out of reach too, or the first bubble could roll on top of it.
+// Each piece of food needs a cell to itself, out of reach, or a bubble could end up on top of it.
 pub fn Game.start(chart: Chart) -> Game? {
+  claim if result is some(game) {
+    identical(game.sea.tiles, chart.sea.tiles)
+      and game.raft.bubbles == chart.bubbles
+      and game.food == chart.food
+      and game.moves == 0
+  }
+
   if not chart.bubbles.all(bubble => chart.sea.is_safe(bubble.cell)) { return none }
   if not chart.food.all(piece => chart.sea.is_safe(piece.cell)) { return none }
   if chart.food.any(piece => is_on_rim(chart.bubbles, piece.cell)) { return none }
+  if chart.food.any(piece => covers(chart.bubbles, piece.cell)) { return none }
+  for j, piece in chart.food {
+    if chart.food[..j].any(other => other.cell == piece.cell) { return none }
+  }
+
   Game { sea: Frozen.of(chart.sea), raft: try Raft.of(chart.bubbles), food: chart.food, moves: 0 }
 }
 
@@ -116,6 +141,11 @@ pub fn Game.roll(edit self, index: Size, to: Cell) -> Roll {
 
   claim if succeeds { rim.is_shortest(@sea, others, rolling.cell, result.route) }
 
+  // It doesn't roll over any food.
+  claim if succeeds {
+    every piece in old @food { not result.route.cells.has(piece.cell) }
+  }
+
   // The bubble pops if and only if it ends up touching weed. The others stay where they were, and
   // there's one new bubble for each piece of food that has gone.
   claim if succeeds {
@@ -155,36 +185,45 @@ pub fn Game.roll(edit self, index: Size, to: Cell) -> Roll {
 
   is_popped = @sea.is_sharp(to)
   if is_popped { @raft.pop(index) } else { @raft.shift(index, to) }
-  Roll { route, is_popped, meals: @wait() }
+  @moves += 1
+  Roll { route, is_popped, meals: feed(edit @raft, edit @food, @sea) }
 }
 
-// Lets one move go by, and returns the bubbles that the snail blew. Food that's already within
-// reach is eaten before it can drift away.
+// Lets one move go by, and returns the bubbles that the snail blew.
 pub fn Game.wait(edit self) -> List<Bubble> {
   claim @moves == old @moves + 1 and identical(@sea, old @sea)
   claim @raft.bubbles == old @raft.bubbles + result
   claim result.size == old @food.size - @food.size
   claim every piece in @food { not is_on_rim(@raft.bubbles, piece.cell) }
 
-  caught = eat(edit @raft, edit @food, proof_only(@sea))
-  food.drift(edit @food, @sea)
-  arrived = eat(edit @raft, edit @food, proof_only(@sea))
   @moves += 1
+  feed(edit @raft, edit @food, @sea)
+}
+
+// The food's part of a move. Food that's already within reach is eaten before it can drift away.
+fn feed(edit raft: Raft, edit food: List<Food>, sea: Sea) -> List<Bubble> {
+  proved require is_laid_out(sea, raft.bubbles, food)
+  claim is_laid_out(sea, raft.bubbles, food) and is_out_of_reach(raft.bubbles, food)
+  claim raft.bubbles == old raft.bubbles + result
+  claim result.size == old food.size - food.size
+
+  caught = eat(edit raft, edit food, proof_only(sea))
+  drift(edit food, sea)
+  arrived = eat(edit raft, edit food, proof_only(sea))
   caught + arrived
 }
 
 // The snail eats all the food that touches the raft, and blows a bubble in each piece's place. That
 // bubble may touch more food.
 fn eat(edit raft: Raft, edit food: List<Food>, sea: ProofOnly<Sea>) -> List<Bubble> {
-  proved require is_afloat(sea, raft.bubbles) and is_adrift(sea, food)
-  claim is_afloat(sea, raft.bubbles) and is_adrift(sea, food)
+  proved require is_laid_out(sea, raft.bubbles, food)
+  claim is_laid_out(sea, raft.bubbles, food) and is_out_of_reach(raft.bubbles, food)
   claim raft.bubbles == old raft.bubbles + result
   claim result.size == old food.size - food.size
-  claim every piece in food { not is_on_rim(raft.bubbles, piece.cell) }
 
   var blown = List<Bubble>()
   while food.find_where(piece => is_on_rim(raft.bubbles, piece.cell)) is some(at) {
-    invariant is_afloat(sea, raft.bubbles) and is_adrift(sea, food)
+    invariant is_laid_out(sea, raft.bubbles, food)
 
     meal = food.remove(at)
     bubble = Bubble { name: meal.bubble_name, cell: meal.cell }

@@ -88,3 +88,10 @@ test "a pop that would sink the snail says so, even if the bubble has other move
   expect game.routes(0).map(route => route.end()).sorted()
     == [at(7, 1), at(8, 2), at(3, 3), at(5, 3), at(7, 3)]
 }
+
+test "a game can't start with food under a bubble, or under other food" {
+  var drawn = chart.parse("o o o . . ← ←")
+  expect Game.start(drawn) is not none
+  drawn.food[0].cell = each(at(2, 0), at(12, 0))
+  expect Game.start(drawn) is none
+}
