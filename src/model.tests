@@ -1,10 +1,12 @@
 // A second reading of the rules, which shares no code with the game. It treats bubbles as discs of
-// diameter 1 in the plane, and swings one about another a few degrees at a time.
+// diameter 1 in the plane, and swings one about another a few degrees at a time. Its food sails on
+// a compass bearing.
 import math { pi }
 import random
 import ./chart
 import ./game { Game }
 import ./hex { Cell }
+import ./raft { Bubble }
 
 data Point { x: F64, y: F64 }
 
@@ -70,8 +72,64 @@ fn destinations(game: Game, index: Size) -> List<Cell> {
   seen[1..].filter(cell => others.size >= 3 or not touches_weed(game, center(cell))).sorted()
 }
 
+// A bubble, or a piece of food on a bearing that's counted in sixths of a turn, clockwise from
+// east.
+data Disc { name: Char, at: Point, bearing: Int = 0 }
+
+// All that's afloat, as the model has it.
+data Afloat { bubbles: List<Disc>, food: List<Disc> }
+
+const compass = "→↘↙←↖↗".char_list()
+
+fn afloat(game: Game) -> Afloat {
+  Afloat {
+    bubbles: game.raft.bubbles.map(each => Disc { name: each.name, at: center(each.cell) }),
+    food: game.food.map(piece => {
+      bearing = compass.find(piece.heading.arrow) else panic("not an arrow")
+      Disc { name: piece.bubble_name, at: center(piece.cell), bearing }
+    }),
+  }
+}
+
+// Says where everything is, closely enough to tell any two cells apart. Adding 1 avoids a -0.0.
+fn Afloat.text(self) -> Text { "bubbles {describe(@bubbles)}, food {describe(@food)}" }
+
+fn describe(discs: [Disc]) -> Text {
+  discs
+    .map(
+      each => "{each.name} {(each.at.x + 1.0).to_fixed(1)} {(each.at.y + 1.0).to_fixed(1)} {each.bearing}"
+    )
+    .sorted()
+    .join("; ")
+}
+
+// Turns the food that touches the raft into bubbles, in waves.
+fn Afloat.eat(edit self) {
+  loop {
+    wave = @food.filter(piece => @bubbles.any(bubble => is_touching(bubble.at, piece.at)))
+    if wave.is_empty() { return }
+    @food.retain(piece => not wave.any(eaten => eaten.name == piece.name))
+    @bubbles += wave.map(piece => Disc { ..piece, bearing: 0 })
+  }
+}
+
+// Only the sea is read from `game`. Names were given out in reading order, so they set the turns.
+fn Afloat.drift(edit self, game: Game) {
+  @food.sort_by(piece => piece.name)
+  for i in 0..@food.size {
+    angle = F64(@food[i].bearing) * pi / 3.0
+    ahead = Point { x: @food[i].at.x + angle.cos(), y: @food[i].at.y + angle.sin() }
+    is_open = game.sea.tiles.any(
+      (cell, tile) => tile == :water and distance(center(cell), ahead) < 0.001
+    )
+      and not touches_weed(game, ahead)
+      and @food.all(piece => distance(piece.at, ahead) > 0.999)
+    if is_open { @food[i].at = ahead } else { @food[i].bearing = (@food[i].bearing + 3) % 6 }
+  }
+}
+
 // A small, crowded sea, with a line of bubbles across its middle row.
-fn random_game(edit rng: random.Rng) -> Game {
+pub fn random_game(edit rng: random.Rng) -> Game {
   loop {
     length = 3 + rng.below(4)
     var picture = ""
@@ -124,5 +182,32 @@ test "the moves that are listed and accepted are those that real discs could mak
 
     // No food is left touching the raft, or under it.
     expect not game.food.any(piece => discs.any(disc => is_touching(disc, center(piece.cell))))
+  }
+}
+
+// The model sees the bubbles and the food only at the start, and keeps track of them from there.
+test "the food drifts and is eaten as the model's is, move after move" (seed: u64) {
+  var rng = random.new(seed)
+  var game = random_game(edit rng)
+  var model = afloat(game)
+  for _ in 0..24 {
+    index = rng.below(game.raft.bubbles.size)
+    name = game.raft.bubbles[index].name
+    var meals = List<Bubble>()
+    if rng.below(4) > 0 and rng.choice(listed(game, index)) is some(to) {
+      meals = game.roll(index, to).meals
+      model.bubbles.retain(bubble => bubble.name != name)
+      if not touches_weed(game, center(to)) { model.bubbles.push(Disc { name, at: center(to) }) }
+    } else {
+      meals = game.wait()
+    }
+
+    unfed = model.bubbles.size
+    model.eat()
+    model.drift(game)
+    model.eat()
+    expect afloat(game).text() == model.text()
+    expect meals.map(bubble => bubble.name).sorted()
+      == model.bubbles[unfed..].map(bubble => bubble.name).sorted()
   }
 }
