@@ -8,15 +8,15 @@ import ./game { Game }
 import ./hex { Cell }
 import ./raft { Bubble }
 
-data Point { x: F64, y: F64 }
+pub data Point { x: F64, y: F64 }
 
-fn center(cell: Cell) -> Point {
+pub fn center(cell: Cell) -> Point {
   Point { x: F64(cell.x) / 2.0, y: F64(cell.y) * (3.0).sqrt() / 2.0 }
 }
 
-fn distance(a: Point, b: Point) -> F64 { ((a.x - b.x).powi(2) + (a.y - b.y).powi(2)).sqrt() }
+pub fn distance(a: Point, b: Point) -> F64 { ((a.x - b.x).powi(2) + (a.y - b.y).powi(2)).sqrt() }
 
-fn is_touching(a: Point, b: Point) -> Bool { distance(a, b) < 1.001 }
+pub fn is_touching(a: Point, b: Point) -> Bool { distance(a, b) < 1.001 }
 
 fn count_pieces(discs: [Point]) -> Int {
   var piece = List.filled_by(discs.size, i => i)
@@ -31,7 +31,7 @@ fn count_pieces(discs: [Point]) -> Int {
   Set.of(piece).size
 }
 
-fn touches_weed(game: Game, disc: Point) -> Bool {
+pub fn touches_weed(game: Game, disc: Point) -> Bool {
   game.sea.tiles.any((cell, tile) => tile == :weed and is_touching(center(cell), disc))
 }
 
@@ -49,7 +49,7 @@ fn swing(from: Point, pivot: Point, sense: F64, others: [Point]) -> Point? {
 }
 
 // Returns the cells that the rules let this bubble roll to, in reading order.
-fn destinations(game: Game, index: Size) -> List<Cell> {
+pub fn destinations(game: Game, index: Size) -> List<Cell> {
   home = game.raft.bubbles[index].cell
   others = game.raft.bubbles.filter(each => each.cell != home).map(each => center(each.cell))
   if count_pieces(others) != 1 { return [] }

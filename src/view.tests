@@ -1,4 +1,8 @@
+import random
 import ./chart
+import ./levels { LevelNumber, level }
+import ./model
+import ./screen
 
 fn start(picture: Str) -> Game { Game.start(chart.parse(picture)) else panic("not a raft") }
 
@@ -21,11 +25,16 @@ test "the picture shows the raft, the snail, the numbered rim and all that's aro
   ]
 }
 
+fn without_color(picture: Str) -> Text {
+  var plain = picture.replace("\u{1b}[0m", "")
+  for ink in Ink.all { plain = plain.replace("\u{1b}[{ink.code}m", "") }
+  plain
+}
+
 test "color changes nothing else" {
-  var colored = draw(start(cove), has_color: true)
+  colored = draw(start(cove), has_color: true)
   expect colored.contains("\u{1b}[1;35m@C@\u{1b}[0m")
-  for ink in Ink.all { colored = colored.replace("\u{1b}[{ink.code}m", "") }
-  expect colored.replace("\u{1b}[0m", "") == draw(start(cove), has_color: false)
+  expect without_color(colored) == draw(start(cove), has_color: false)
 }
 
 test "the list has the free bubbles, and says where they would pop" {
@@ -42,3 +51,33 @@ test "the list says so if nothing can move" {
 }
 
 expect ranges([1, 2, 3, 5, 7, 8]) == "1-3 5 7-8"
+
+// Plays at random, and reads the picture and the list before each move.
+fn check_random_play(take game: Game, edit rng: random.Rng) {
+  for _ in 0..12 {
+    picture = draw(game, has_color: false)
+    screen.check_picture(picture, game)
+    screen.check_list(free_bubbles(game), picture, game)
+    expect without_color(draw(game, has_color: true)) == picture
+
+    index = rng.below(game.raft.bubbles.size)
+    if rng.choice(model.destinations(game, index)) is some(to) {
+      _ = game.roll(index, to)
+    } else {
+      _ = game.wait()
+    }
+  }
+}
+
+test "the picture and the list show the game all through random play, in a random sea" (seed: u64) {
+  var rng = random.new(seed)
+  check_random_play(model.random_game(edit rng), edit rng)
+}
+
+test "the picture and the list show the game all through random play, in a level" (
+  number: LevelNumber,
+  seed: u64,
+) {
+  var rng = random.new(seed)
+  check_random_play(level(number).start(), edit rng)
+}
