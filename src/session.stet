@@ -38,6 +38,8 @@ pub type Session {
   past: List<Game> = [],  // This has the game as it was before each move.
   has_color: Bool,
 }
+  // Every move that's counted can be taken back, and that lowers the count by one.
+  claim @game.moves == @past.size and every moves, game in @past { game.moves == moves }
 
 pub fn Session.new(number: LevelNumber, has_color: Bool) -> Session {
   Session { number, game: level(number).start(), has_color }
@@ -58,6 +60,22 @@ pub fn Session.answer(edit self, line: Str) -> Text? {
 }
 
 fn Session.obey(edit self, typed: Command) -> Text? {
+  // A line that's refused changes nothing.
+  claim if fails { identical(self, old self) }
+
+  // A move saves the whole game as it was, and undo brings back the last that was saved.
+  claim if succeeds {
+    match typed {
+      :roll(_, _) | :wait => @number == old @number and identical(@past, old @past + [old @game])
+      :undo => @number == old @number and identical(@past + [@game], old @past)
+      :next if old @number == levels.size => identical(self, old self)
+      :restart | :next | :level(_) => @past.is_empty()
+      :ask(_) | :levels | :look | :help | :quit => identical(self, old self)
+    }
+  }
+
+  claim if typed is :undo { succeeds == (old @game.moves > 0) }
+
   match typed {
     :roll(name, spot) => @roll(name, spot)
     :ask(name) => @describe(name)
