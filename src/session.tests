@@ -1,4 +1,7 @@
+import random
 import ./chart
+import ./model
+import ./play
 import ./solver
 
 fn playing(picture: Str) -> Session {
@@ -130,4 +133,27 @@ test "a typed roll is accepted just if the list offered it" (
     _ = session.answer("{Char(letter)} {spot}")
     expect session.game.moves == if is_offered { moves + 1 } else { moves }
   }
+}
+
+test "every reply shows the game, and undo retraces it, in random play of a level" (
+  number: LevelNumber,
+  seed: u64,
+) {
+  var rng = random.new(seed)
+  play.play_at_random(Session(number, has_color: false), number, level(number).start(), edit rng)
+}
+
+// These seas are crowded, so there are far more pops, meals and wins to take back.
+test "every reply shows the game, and undo retraces it, in random play of a random sea" (
+  seed: u64,
+) {
+  var rng = random.new(seed)
+  game = model.random_game(edit rng)
+  play.play_at_random(Session { ..Session(1, has_color: false), game }, 1, game, edit rng)
+}
+
+test "help explains every command" {
+  var session = Session(1, has_color: false)
+  reply = session.answer("help") else panic("it quit")
+  expect reply.contains("\n  {each("wait", "undo", "restart", "next", "levels", "look", "quit")} ")
 }

@@ -1,0 +1,155 @@
+// Types lines at random, and checks each reply against a game that's played alongside.
+import random
+import ./game { Game, Refusal }
+import ./hex { Cell }
+import ./levels { level, levels }
+import ./model
+import ./raft { Bubble }
+import ./screen
+import ./session { Session }
+
+// A player who knows the spots only by the last picture, and remembers every position.
+type Player {
+  session: Session,
+  number: Int,
+  game: Game,
+  picture: Text = "",
+  past: List<(Game, Text)> = [],  // This has the game and its picture before each move.
+}
+
+fn Player.say(edit self, line: Str) -> Text { @session.answer(line) else panic("it quit") }
+
+// The reply ends with a picture of the game, its counts, and its moves or the verdict.
+fn Player.read_scene(edit self, reply: Str) {
+  lines = reply.lines()
+  at = lines.find_where(line => line.starts_with("Moves: ")) else panic("no counts in {reply}")
+  height = 1 + 2 * (@game.sea.tiles.keys().map(cell => Int(cell.y)).max() else panic("no sea"))
+  @picture = lines[at - 1 - height..at - 1].join("\n")
+  screen.check_picture(@picture, @game)
+  expect lines[at]
+    == "Moves: {@past.size} (par {level(@number).par})   "
+      + "Bubbles: {@game.raft.bubbles.size} (needs 3)   Food left: {@game.food.size}"
+
+  if @game.food.is_empty() {
+    expect lines[at + 1].starts_with("The snail is fed, in {@past.size} moves.")
+  } else {
+    screen.check_list(lines[at + 1..].join("\n"), @picture, @game)
+  }
+}
+
+// Nothing on the screen has changed.
+fn Player.expect_same(edit self) {
+  before = copy @picture
+  @read_scene(@say("look"))
+  expect @picture == before
+}
+
+fn Player.expect_refusal(edit self, line: Str, reply: Str) {
+  expect @say(line) == reply
+  @expect_same()
+}
+
+fn Player.expect_move(edit self, line: Str, take next: Game, event: Str, meals: [Bubble]) {
+  @past.push((replace(edit @game, next), @picture))
+  reply = @say(line)
+  eaten = meals.map(bubble => "The snail eats, and blows bubble {bubble.name}.\n").join("")
+  expect reply.starts_with("{event}\n{eaten}\n")
+  @read_scene(reply)
+}
+
+const all_eaten = "The snail has eaten all the food here. Try next, undo or restart."
+
+fn Player.number_of(self, cell: Cell) -> Int {
+  screen.numbered_cells(@picture, @game).filter((_, each) => each == cell).keys()[0]
+}
+
+fn Player.words_for(self, refusal: Refusal) -> Text {
+  match refusal {
+    :would_split => "the raft would come apart without it"
+    :hemmed_in => "it has no room to roll"
+    :out_of_reach => "it has no way there along the rim of the other bubbles"
+    :weed_on_the_way(cell) => "the weed would pop it on the way, at {@number_of(cell)}"
+    :too_few => "it would pop, and the snail needs 3 bubbles to float"
+  }
+}
+
+fn Player.roll(edit self, index: Size, to: Cell) {
+  (name, spot) = (@game.raft.bubbles[index].name, @number_of(to))
+  line = "{name} {spot}"
+  if @game.food.is_empty() { return @expect_refusal(line, all_eaten) }
+  var next = copy @game
+  roll = next.roll(index, to) catch refusal {
+    return @expect_refusal(line, "{name} can't go to {spot}: {@words_for(refusal)}.")
+  }
+
+  distance = if roll.route.cells.size == 2 { "1 cell" } else { "{roll.route.cells.size - 1} cells" }
+  ending = if roll.is_popped { ", touches the weed and pops!" } else { "." }
+  @expect_move(line, next, "{name} rolls {distance}{ending}", roll.meals)
+}
+
+// Asking about a bubble gives its line of the list, or the reason why it has none.
+fn Player.ask(edit self, index: Size) {
+  name = @game.raft.bubbles[index].name
+  if @game.food.is_empty() { return @expect_refusal("{name}", all_eaten) }
+  _ = @game.routes(index) catch refusal {
+    return @expect_refusal("{name}", "{name} can't move: {@words_for(refusal)}.")
+  }
+
+  reply = @say("{name}")
+  expect @say("look").lines().has("  {reply.trim_suffix(".")}")
+  @expect_same()
+}
+
+fn Player.wait(edit self) {
+  if @game.food.is_empty() { return @expect_refusal("wait", all_eaten) }
+  var next = copy @game
+  meals = next.wait()
+  @expect_move("wait", next, "The snail waits.", meals)
+}
+
+fn Player.undo(edit self) {
+  (game, picture) = @past.pop() else return @expect_refusal("undo", "There's no move to take back.")
+  @game = game
+  @read_scene(@say("undo"))
+  expect @picture == picture
+}
+
+fn Player.begin(edit self, line: Str, number: Int) {
+  @number = number
+  @game = level(number).start()
+  @past.clear()
+  @read_scene(@say(line))
+}
+
+// Plays at random, and then takes every move back. `session` has to be at the start of `game`.
+pub fn play_at_random(take session: Session, number: Int, take game: Game, edit rng: random.Rng) {
+  var player = Player { session, number, game }
+  player.read_scene(player.say("look"))
+  for _ in 0..30 {
+    index = rng.below(player.game.raft.bubbles.size)
+    match rng.below(40) {
+      0..=15 => if rng.choice(model.destinations(player.game, index)) is some(to) {
+        player.roll(index, to)
+      }
+      16..=23 => if rng.choice(screen.numbered_cells(player.picture, player.game).values())
+          is some(to) {
+        player.roll(index, to)
+      }
+      24..=26 => player.wait()
+      27..=30 => player.ask(index)
+      31..=36 => player.undo()
+      37 => {
+        _ = player.say(["help", "levels", "level 0", "z 1", "a 99", "jump"][rng.below(6)])
+        player.expect_same()
+      }
+      38 => player.begin("restart", player.number)
+      else => if player.number < levels.size {
+        player.begin("next", player.number + 1)
+      } else {
+        player.begin("level 2", 2)
+      }
+    }
+  }
+
+  for _ in 0..=player.past.size { player.undo() }
+}
