@@ -71,6 +71,9 @@ spec fn is_hemmed_in(sea: Sea, bubbles: [Bubble], index: Size) -> Bool {
 pub fn Game.routes(self, index: Size) -> List<Route> {
   require index < @raft.bubbles.size
 
+  claim terminates
+  claim never panics
+
   // Each fair move is listed once, and nothing else is.
   claim succeeds == any to: Cell { is_fair_move(@sea, @raft.bubbles, index, to) }
   claim if succeeds {
@@ -101,6 +104,9 @@ pub fn Game.plan(self, index: Size, to: Cell) -> Route {
 // Rolls a bubble along the rim, as one move.
 pub fn Game.roll(edit self, index: Size, to: Cell) -> Roll {
   require index < @raft.bubbles.size
+
+  claim terminates
+  claim never panics except [count_move]
 
   // Every fair move is allowed, and no other.
   claim succeeds == is_fair_move(@sea, old @raft.bubbles, index, to)
@@ -177,21 +183,26 @@ pub fn Game.roll(edit self, index: Size, to: Cell) -> Roll {
 
   is_popped = @sea.is_sharp(to)
   if is_popped { @raft.pop(index) } else { @raft.shift(index, to) }
-  @moves += 1
+  count_move(edit @moves)
   Roll { route, is_popped, meals: feed(edit @raft, edit @food, @sea) }
 }
 
 // Lets one move go by, and returns the bubbles that the snail blew.
 pub fn Game.wait(edit self) -> List<Bubble> {
+  claim terminates
+  claim never panics except [count_move]
   claim @moves == old @moves + 1 and identical(@sea, old @sea)
   claim @raft.bubbles == old @raft.bubbles + result
   claim result.size == old @food.size - @food.size
   claim every piece in @food { not is_on_rim(@raft.bubbles, piece.cell) }
   claim is_feeding(@sea, old @raft.bubbles, old @food, result, @food)
 
-  @moves += 1
+  count_move(edit @moves)
   feed(edit @raft, edit @food, @sea)
 }
+
+// This would overflow after 2^56 moves, which is the only way that a move can panic.
+fn count_move(edit moves: Size) { moves += 1 }
 
 // Returns the routes that the raft's shape and the sea allow.
 fn Game.reach(self, index: Size) -> List<Route> {
@@ -224,7 +235,7 @@ fn Game.obstacle(self, index: Size, to: Cell) -> Refusal {
   found = rim.routes(@sea.blunted(), @raft.others(index), @raft.bubbles[index].cell)
   route = found.first_where(each => each.end() == to) else return :out_of_reach
 
-  // The panic is never reached, since a route that met no weed would be fair in the real sea.
+  // A route that met no weed would be fair in the real sea.
   prove route.cells.any(cell => @sea.is_sharp(cell)) by {
     if not route.cells.any(cell => @sea.is_sharp(cell)) {
       rim.fair_until_weed(@sea, others, start, route, route.cells.size - 1)

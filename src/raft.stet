@@ -51,6 +51,7 @@ pub fn holds_together(bubbles: [Bubble]) -> Bool {
   first = bubbles.first() else return true
   var reached = Set.of([first.cell])
   loop {
+    decreases bubbles.count(bubble => not reached.has(bubble.cell))
     invariant reached.has(first.cell)
     invariant every side: Set<Cell> {
       if is_sealed(bubbles, side) {

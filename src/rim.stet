@@ -86,6 +86,7 @@ pub fn routes(sea: Sea, others: [Bubble], start: Cell) -> List<Route> {
 
   var found: List<Route> = [Route { cells: [start] }], done: Size = 0
   while done < found.size {
+    decreases 256 * 256 - done
     invariant every route in found { is_fair_route(sea, others, start, route) }
     invariant found.size > 0 and found[0].cells == [start] and has_distinct_ends(found)
     invariant done <= found.size
@@ -94,6 +95,9 @@ pub fn routes(sea: Sea, others: [Bubble], start: Cell) -> List<Route> {
     invariant if done < found.size {
       every route in found { route.cells.size <= found[done].cells.size + 1 }
     }
+
+    // No two routes end in the same cell, so there are no more of them than the grid has cells.
+    proof pigeonhole_in_range(found, route => 256 * route.end().y + route.end().x, 0, 256 * 256)
 
     so_far = copy found[done]
     for at, next in so_far.end().neighbors() {
