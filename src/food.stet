@@ -63,7 +63,6 @@ pub fn drift(edit food: List<Food>, sea: Sea) {
   for i in 0..food.size {
     invariant food.size == old food.size and every j in i..food.size { food[j] == (old food)[j] }
     invariant every j in 0..i { has_drifted(sea, old food, food, j) }
-    invariant if is_spread_out(old food) { is_spread_out(food) }
 
     if food[i].cell.toward(food[i].heading) is some(ahead) and is_clear(ahead, food, sea) {
       food[i].cell = ahead

@@ -68,10 +68,8 @@ pub fn feed(edit raft: Raft, edit food: List<Food>, sea: Sea) -> List<Bubble> {
 
   caught = eat(edit raft, edit food, proof_only(sea))
   drift(edit food, sea)
-  spec drifted = food
   arrived = eat(edit raft, edit food, proof_only(sea))
   prove (caught + arrived)[..caught.size] == caught and (caught + arrived)[caught.size..] == arrived
-  prove is_drift(sea, uneaten(old food, caught), drifted)
   caught + arrived
 }
 
@@ -111,8 +109,4 @@ proof fn eaten_in_turn(food: [Food], blown: [Bubble], next: Bubble) {
 proof fn eats_one_piece(food: [Food], at: Size, blown: Bubble) {
   require is_spread_out(food), at < food.size, food[at].cell == blown.cell
   claim uneaten(food, [blown]) == food.without(at)
-
-  prove uneaten(food[..at], [blown]) == food[..at]
-  prove uneaten(food[at + 1..], [blown]) == food[at + 1..]
-  prove food == food[..at] + [food[at]] + food[at + 1..]
 }

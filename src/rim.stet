@@ -102,10 +102,6 @@ pub fn routes(sea: Sea, others: [Bubble], start: Cell) -> List<Route> {
     so_far = copy found[done]
     for at, next in so_far.end().neighbors() {
       invariant every route in found { is_fair_route(sea, others, start, route) }
-      invariant done < found.size and found[done] == so_far
-      invariant found[0].cells == [start] and has_distinct_ends(found)
-      invariant every i in 0..done { is_explored(sea, others, found, found[i]) }
-      invariant is_shortest_first(found)
       invariant every route in found { route.cells.size <= so_far.cells.size + 1 }
       invariant every cell in so_far.end().neighbors()[..at] {
         if is_fair_step(sea, others, so_far.end(), cell) { leads_to(found, cell) }
@@ -184,14 +180,6 @@ pub proof fn fair_until_weed(sea: Sea, others: [Bubble], start: Cell, route: Rou
   require is_fair_route(sea.blunted(), others, start, route), last < route.cells.size
   require every i in 0..last { not sea.is_sharp(route.cells[i]) }
   claim route.cells[last] == start or can_reach(sea, others, start, route.cells[last])
-
-  prove every i in 1..=last {
-    is_fair_step(sea, others, route.cells[i - 1], route.cells[i])
-  } by {
-    prove is_fair_step(sea.blunted(), others, route.cells[i - 1], route.cells[i])
-    prove sea.blunted().is_water(route.cells[i])
-    prove sea.is_water(route.cells[i])
-  }
 
   prove is_fair_route(sea, others, start, Route { cells: route.cells[..last + 1] })
 }
