@@ -29,7 +29,8 @@ spec fn has_drifted(sea: Sea, before: [Food], after: [Food], i: Size) -> Bool {
   (was, now) = (before[i], after[i])
   has_room = any cell: Cell {
     is_ahead(was, cell)
-      and sea.is_safe(cell)
+      and sea.tiles.get(cell) == :water
+      and not sea.is_sharp(cell)
       and (every j in 0..i { after[j].cell != cell })
       and every j in i + 1..before.size { before[j].cell != cell }
   }
