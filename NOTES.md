@@ -27,6 +27,8 @@
   in the reading order of where they began.
 - A bubble takes the shortest way that misses the weed. If there's none, the move is refused, and
   the reason names the spot where it would pop. A bubble only pops where the player sends it.
+- If a move is wrong in several ways, the reason is the first of these: the raft would come apart,
+  the bubble has no room to roll, it can't get to that spot, or its pop would leave too few.
 - Weed is still there, and as sharp, after a pop. The edge of the sea is like rock.
 - The snail crawls to the bubble nearest the raft's middle, and never stops a bubble from moving.
 - A bubble keeps its letter, and a popped bubble's letter isn't used again.

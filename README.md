@@ -39,20 +39,55 @@ One move rolls a bubble any distance, as long as the others hold together withou
 along a rock, but can't squeeze between two bubbles. A terminal gets color, unless `NO_COLOR` is set.
 
 ## What's proved
-These hold for any level and any sequence of rolls and waits (src/game.stet and src/raft.stet).
-- The raft is in one piece, at rest and at every cell of a roll. Between two cells, the rolling
-  bubble keeps hold of a neighbor. A bubble is refused for splitting the raft exactly when it would.
+These hold for any level and any sequence of rolls and waits. The claims are in src/game.stet, and
+their terms are defined in raft.stet, rim.stet, food.stet and meal.stet.
+
+**The raft**
+- It's in one piece, at rest and at every cell of a roll. Between two cells, the rolling bubble
+  keeps hold of a neighbor, and it never squeezes between two.
 - A move loses a bubble only if that one pops, and gains one for each piece of food that goes. The
-  other bubbles stay where they were.
-- There are always at least three bubbles. A pop that would leave fewer is refused, and "too few" is
-  never the reason for any other refusal.
+  other bubbles stay where they were. There are always at least three.
 - A bubble pops exactly when its roll ends touching weed, and it never rolls on after touching any.
-  No bubble enters a rock or another bubble's cell.
+  No bubble enters a rock, or a cell that has food or another bubble.
+
+**Moves and refusals**
+- A move is fair if the other bubbles hold together, the bubble has a way there along their rim, and
+  a pop would leave at least three. Every fair move is allowed, by a shortest way, and no other is.
+- The moves that the game offers for a bubble are exactly its fair ones, each once.
+- A pop that the bubble could make, but that would sink the snail, is refused as "too few", and no
+  other move is. "It would come apart" and "no room to roll" are also given exactly when they're true.
+- The weed is only blamed at a cell that's on a way to the spot, and that the bubble can reach and
+  would pop in. "No way there" is only said if there'd be none even with the weed blunt.
 - A refused roll changes nothing, and any other roll or wait counts as one move.
+- A roll, a wait or the search for a bubble's moves always ends, and can't crash, short of running
+  out of memory or counting 2^56 moves.
+
+**Food**
+- In each move, each piece in turn drifts one cell ahead if that's empty water clear of weed, and
+  otherwise turns around. No two pieces share a cell.
+- The snail eats all that touches the raft, before the drift and again after it. Each new bubble
+  stands where a piece of food was, which touched the raft, and has the letter kept for that piece.
+  The rest of the food is just as it drifted.
+
+**Undo** (src/session.stet)
+- Any move that's counted can be taken back, and undo restores the whole game as it was before that
+  move. A command that's refused, or that only asks, changes nothing.
+
+The proofs stop at the game's own values. They take a level after its picture has been read, and a
+move after its letter and number have been turned into a bubble and a cell. They say nothing about
+the text that's printed.
 
 ## What's only tested
-- That every fair move is allowed, that no bubble squeezes between two others, and that the list has
-  exactly the allowed moves. These are compared with a model that swings real discs about each other.
+- That the proved rules are the right ones. A model swings real discs about each other, and sails
+  the food on compass bearings. It has to agree with the game all through random play.
+- The screen. In random play, the picture, the spots' numbers, the list of moves, the counts and the
+  words of each reason are read back and compared with the game, after moves and after undo.
+- That a typed letter and number move that bubble to that spot, that no two bubbles share a letter,
+  and that nothing moves once a level is won.
 - That each level can be won, and in no fewer moves than its par. A solver tries every move.
-- How food drifts and when it's eaten, the other reasons for a refusal, and all that's typed and
-  printed, including the picture, undo and the choice of level.
+- Reading a level's picture, which sets each arrow's direction and the order in which food drifts.
+- Reading what's typed, the choice of level, and color.
+
+## What's checked as it runs
+A level is checked as it starts. Its raft has to be in one piece, everything has to be in safe water
+with a cell to itself, and no food may touch the raft. The tests start all seven.
