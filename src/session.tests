@@ -60,6 +60,19 @@ test "waiting counts as a move, and nothing moves once the food is gone" {
   expect session.game.moves == 4
 }
 
+// The level's sea is swapped for one that's won in a single wait.
+fn won(number: LevelNumber) -> Session {
+  var session = Session { ..playing("o o o . ←"), number }
+  _ = session.answer("wait")
+  session
+}
+
+test "once the last level is won, the player isn't sent on to the next" {
+  var session = won(levels.size)
+  expect session.answer(each("wait", "a 1", "a"))
+    == "The snail has eaten all the food here. Try levels, undo or restart."
+}
+
 test "undo takes back a pop, a wait and the count, and skips refused moves" {
   var session = playing(cove)
   start = session.scene()
