@@ -73,6 +73,41 @@ test "once the last level is won, the player isn't sent on to the next" {
     == "The snail has eaten all the food here. Try levels, undo or restart."
 }
 
+// Returns the commands that a reply tells the player to type or to try.
+fn suggestions(reply: Str) -> List<Text> {
+  var found = List<Text>()
+  for sentence in reply.lower_ascii().replace(",", "").split('.') {
+    words = sentence.words().list()
+    at = words.find_where(word => word == "type" or word == "try") else continue
+    for word in words[at..] {
+      if word.size > 1 and command.parse(word) is not none { found.push(word) }
+    }
+  }
+
+  found
+}
+
+const sample_lines = "a 7,a 99,a,z,wait,undo,restart,next,level 0,levels,look,help,jump"
+
+test "every command that the game suggests works, on any level, before and after it's won" {
+  number = each(1..=levels.size)
+  start = if each(false, true) { won(number) } else { Session(number, has_color: false) }
+  var tried = 0
+  for line in sample_lines.split(',') {
+    var session = copy start
+    for word in suggestions(session.answer(line) else panic("it quit")) {
+      var follower = copy session
+      reply = follower.answer(word) else panic("it quit")
+
+      // A command that works shows a scene or a list, and a refusal is a single line.
+      expect reply.contains("\n")
+      tried += 1
+    }
+  }
+
+  expect tried > 0
+}
+
 test "undo takes back a pop, a wait and the count, and skips refused moves" {
   var session = playing(cove)
   start = session.scene()
