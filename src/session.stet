@@ -82,7 +82,7 @@ fn Session.obey(edit self, typed: Command) -> Text? {
     :wait => @wait()
     :undo => @undo()
     :restart => @go_to(@number)
-    :next if @number == levels.size => "This is the last level. Type levels to choose another."
+    :next if @is_last_level() => "This is the last level. Type levels to choose another."
     :next => @go_to(@number + 1)
     :level(number) => @go_to(number)
     :levels => level_list()
@@ -128,6 +128,8 @@ fn Session.go_to(edit self, wanted: Int) -> Text {
   @introduction()
 }
 
+fn Session.is_last_level(self) -> Bool { @number == levels.size }
+
 fn level_list() -> Text {
   List
     .filled_by(levels.size, i => "  level {i + 1}  {levels[i].name} (par {levels[i].par})")
@@ -150,7 +152,10 @@ fn Session.find_bubble(self, name: Char) -> Size {
 
 fn Session.refuse_if_won(self) {
   if @game.is_won() {
-    fail Complaint { message: "The snail has eaten all the food here. Try next, undo or restart." }
+    onward = if @is_last_level() { "levels" } else { "next" }
+    fail Complaint {
+      message: "The snail has eaten all the food here. Try {onward}, undo or restart.",
+    }
   }
 }
 
@@ -184,10 +189,10 @@ fn Session.scene(self) -> Text {
 fn Session.verdict(self) -> Text {
   extra = @game.moves - level(@number).par
   score = if extra == 0 { "It can't be done in fewer!" } else { "That's {extra} over par." }
-  onward = if @number < levels.size {
-    "Type next to go on, or restart to try again."
-  } else {
+  onward = if @is_last_level() {
     "That was the last level. The snail drifts off into the sunset."
+  } else {
+    "Type next to go on, or restart to try again."
   }
 
   "The snail is fed, in {@game.moves} moves. {score}\n{onward}"
