@@ -51,7 +51,7 @@ pub fn Game.is_won(self) -> Bool { @food.is_empty() }
 
 // The rules allow this move: the other bubbles hold together, there's a fair way there along their
 // rim, and the snail still floats if the bubble pops.
-spec fn is_fair_move(sea: Sea, bubbles: [Bubble], index: Size, to: Cell) -> Bool {
+pub spec fn is_fair_move(sea: Sea, bubbles: [Bubble], index: Size, to: Cell) -> Bool {
   can_get_to(sea, bubbles, index, to) and not (sea.is_sharp(to) and bubbles.size - 1 < min_bubbles)
 }
 

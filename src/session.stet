@@ -1,6 +1,6 @@
 // Answers the player's lines.
 import ./command { Command }
-import ./game { Game, Refusal }
+import ./game { Game, Refusal, is_fair_move }
 import ./hex { Cell }
 import ./levels { LevelNumber, level, levels }
 import ./raft { Bubble, min_bubbles }
@@ -68,13 +68,26 @@ fn Session.obey(edit self, typed: Command) -> Text? {
     match typed {
       :roll(_, _) | :wait => @number == old @number and identical(@past, old @past + [old @game])
       :undo => @number == old @number and identical(@past + [@game], old @past)
-      :next if old @number == levels.size => identical(self, old self)
       :restart | :next | :level(_) => @past.is_empty()
       :ask(_) | :levels | :look | :help | :quit => identical(self, old self)
     }
   }
 
-  claim if typed is :undo { succeeds == (old @game.moves > 0) }
+  // A line is refused exactly when it can't be done, so an unfair roll is never counted.
+  spec before = old @game
+  claim match typed {
+    :roll(name, spot) => succeeds
+      == (not before.food.is_empty()
+        and before.raft.bubbles.find_where(bubble => bubble.name == name) is some(index)
+        and view.spots(before).get(spot - 1) is some(to)
+        and is_fair_move(before.sea, before.raft.bubbles, index, to))
+    :wait => succeeds == not before.food.is_empty()
+    :undo => succeeds == (before.moves > 0)
+    :next => succeeds == (old @number < levels.size)
+    :level(number) => succeeds == (1 <= number <= levels.size)
+    :ask(_) => true  // It changes nothing either way.
+    :restart | :levels | :look | :help | :quit => succeeds
+  }
 
   match typed {
     :roll(name, spot) => @roll(name, spot)
@@ -82,8 +95,7 @@ fn Session.obey(edit self, typed: Command) -> Text? {
     :wait => @wait()
     :undo => @undo()
     :restart => @go_to(@number)
-    :next if @is_last_level() => "This is the last level. Type levels to choose another."
-    :next => @go_to(@number + 1)
+    :next => @go_on()
     :level(number) => @go_to(number)
     :levels => level_list()
     :look => @scene()
@@ -118,6 +130,14 @@ fn Session.wait(edit self) -> Text {
 fn Session.undo(edit self) -> Text {
   @game = @past.pop() else fail Complaint { message: "There's no move to take back." }
   "The move is taken back.\n\n{@scene()}"
+}
+
+fn Session.go_on(edit self) -> Text {
+  if @is_last_level() {
+    fail Complaint { message: "This is the last level. Type levels to choose another." }
+  }
+
+  @go_to(@number + 1)
 }
 
 fn Session.go_to(edit self, wanted: Int) -> Text {
