@@ -95,3 +95,9 @@ test "a game can't start with food under a bubble, or under other food" {
   drawn.food[0].cell = each(at(2, 0), at(12, 0))
   expect Game.start(drawn) is none
 }
+
+test "the refusal names the weed that's on the way, and not nearer weed up a dead end" {
+  game = start(". W . . .\n . . # . .\no o o o .\n . . . . .\n. . . W .")
+  expect game.plan(0, at(1, 1)).cells.size == 2
+  expect game.plan(0, at(8, 2)) fails :weed_on_the_way(at(5, 3))
+}

@@ -56,13 +56,14 @@ pub spec fn can_reach(sea: Sea, others: [Bubble], start: Cell, to: Cell) -> Bool
   }
 }
 
-// But for the weed, a bubble could roll to `to` by way of `cell`. It can get that far, and pops
-// there.
+// But for the weed, a shortest way to `to` would go through `cell`, which is the first on it to
+// touch any. The way has to be shortest, since a route that doubles back can take in any cell.
 pub spec fn pops_on_the_way(sea: Sea, others: [Bubble], start: Cell, to: Cell, cell: Cell) -> Bool {
   sea.is_sharp(cell) and can_reach(sea, others, start, cell) and any route: Route {
     is_fair_route(sea.blunted(), others, start, route)
+      and is_shortest(sea.blunted(), others, start, route)
       and route.end() == to
-      and route.cells.has(cell)
+      and route.cells.first_where(each => sea.is_sharp(each)) == cell
   }
 }
 
