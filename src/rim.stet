@@ -6,7 +6,12 @@ import ./sea { Sea }
 // The cells that a bubble passes through, from where it starts to where it stops.
 pub data Route { cells: List<Cell> } where cells.size > 0
 
-pub fn Route.end(self) -> Cell { @cells[@cells.size - 1] }
+pub fn Route.end(self) -> Cell {
+  // Every claim about where a bubble can go relies on this.
+  claim result == @cells.last()
+
+  @cells[@cells.size - 1]
+}
 
 // A bubble rolls over a neighbor that touches both cells. With no such neighbor it would come
 // adrift, and with two it would have to squeeze between them. Once it touches weed, it's gone.
