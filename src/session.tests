@@ -133,6 +133,13 @@ test "a level starts afresh, with nothing to undo" {
   expect session.game.moves == 0 and session.past.is_empty()
 }
 
+test "color stays on, or off, when a level starts afresh" {
+  has_color = each(false, true)
+  var session = Session(2, has_color)
+  reply = session.answer(each("restart", "next", "level 7")) else panic("it quit")
+  expect reply.contains("\u{1b}") == has_color
+}
+
 test "there are no levels but those that are listed" {
   var session = Session(7, has_color: false)
   expect first_line(session.answer("levels")) == "  level 1  Open Water (par 3)"
