@@ -7,6 +7,12 @@
 - **How many are too few?** The spec gives no number. Here the snail needs three bubbles.
 - **When is the meal's bubble blown?** A meal "allows" it, and the count changes "only by a pop or
   a meal". Here the snail blows it at once, where the food was, so that both are true.
+- **Can a meal pay for a pop in the same move?** Here it can't: too few are counted at the pop. So
+  on level 5, after `wait`, `wait` and `a 3`, `b 1` is refused, though a meal would have brought the
+  raft back to three by the end of that move. The alternative is to count at the end of the move.
+- **Should the game say when a level can no longer be won?** Here it doesn't. That can happen on
+  levels 3 to 7, and on level 7 it does after 8 of the 13 first moves, including `wait`. The
+  alternatives are a warning, or levels that forgive more.
 
 ## Rules that must always hold
 1. My raft is always in one piece, even while a bubble is rolling.
@@ -26,7 +32,8 @@
   rock, the edge of the sea, other food or water that touches weed. Pieces drift one after another,
   in the reading order of where they began.
 - A bubble takes the shortest way that misses the weed. If there's none, the move is refused, and
-  the reason names the spot where it would pop. A bubble only pops where the player sends it.
+  the reason names the spot where it would pop on the shortest way. A bubble only pops where the
+  player sends it.
 - If a move is wrong in several ways, the reason is the first of these: the raft would come apart,
   the bubble has no room to roll, it can't get to that spot, or its pop would leave too few.
 - Weed is still there, and as sharp, after a pop. The edge of the sea is like rock.

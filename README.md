@@ -36,7 +36,8 @@ The other commands are `wait`, `undo`, `restart`, `next`, `levels`, `level 3`, `
 | `\W/`, `!` | Weed, and the water where a bubble would touch it and pop. |
 
 One move rolls a bubble any distance, as long as the others hold together without it. It can slide
-along a rock, but can't squeeze between two bubbles. A terminal gets color, unless `NO_COLOR` is set.
+along a rock, but can't squeeze between two bubbles. A terminal that can show color gets it, unless
+`NO_COLOR` is set.
 
 ## What's proved
 These hold for any level and any sequence of rolls and waits. The claims are in src/game.stet, and
@@ -56,8 +57,8 @@ their terms are defined in raft.stet, rim.stet, food.stet and meal.stet.
 - The moves that the game offers for a bubble are exactly its fair ones, each once.
 - A pop that the bubble could make, but that would sink the snail, is refused as "too few", and no
   other move is. "It would come apart" and "no room to roll" are also given exactly when they're true.
-- The weed is only blamed at a cell that's on a way to the spot, and that the bubble can reach and
-  would pop in. "No way there" is only said if there'd be none even with the weed blunt.
+- The weed is only blamed where the bubble would first touch it, on a shortest way to the spot.
+  "No way there" is only said if there'd be none even with the weed blunt.
 - A refused roll changes nothing, and any other roll or wait counts as one move.
 - A roll, a wait or the search for a bubble's moves always ends, and can't crash, short of running
   out of memory or counting 2^56 moves.
@@ -69,13 +70,15 @@ their terms are defined in raft.stet, rim.stet, food.stet and meal.stet.
   stands where a piece of food was, which touched the raft, and has the letter kept for that piece.
   The rest of the food is just as it drifted.
 
-**Undo** (src/session.stet)
+**Commands and undo** (src/session.stet)
+- A typed roll is counted exactly when it's fair and the level isn't won yet. A wait is only refused
+  once the level is won, and a level only if there's no such level.
 - Any move that's counted can be taken back, and undo restores the whole game as it was before that
   move. A command that's refused, or that only asks, changes nothing.
 
 The proofs stop at the game's own values. They take a level after its picture has been read, and a
-move after its letter and number have been turned into a bubble and a cell. They say nothing about
-the text that's printed.
+command after its line has. They take the spots' numbers as the code gives them, and "three" from
+the constant `min_bubbles`. They say nothing about the text that's printed.
 
 ## What's only tested
 - That the proved rules are the right ones. A model swings real discs about each other, and sails
@@ -83,7 +86,8 @@ the text that's printed.
 - The screen. In random play, the picture, the spots' numbers, the list of moves, the counts and the
   words of each reason are read back and compared with the game, after moves and after undo.
 - That a typed letter and number move that bubble to that spot, that no two bubbles share a letter,
-  and that nothing moves once a level is won.
+  and that `min_bubbles` is three.
+- That each command that the game suggests works.
 - That each level can be won, and in no fewer moves than its par. A solver tries every move.
 - Reading a level's picture, which sets each arrow's direction and the order in which food drifts.
 - Reading what's typed, the choice of level, and color.
