@@ -1,18 +1,7 @@
 # Notes
 
 ## Open questions about the spec
-- **How far is one move?** The spec says that a bubble rolls "around the raft's rim". Here one
-  move takes one bubble as far along the rim as the player likes, and not just one cell.
-- **What is touching?** Being in neighboring cells, for weed and food just as for bubbles.
-- **How many are too few?** The spec gives no number. Here the snail needs three bubbles.
-- **When is the meal's bubble blown?** A meal "allows" it, and the count changes "only by a pop or
-  a meal". Here the snail blows it at once, where the food was, so that both are true.
-- **Can a meal pay for a pop in the same move?** Here it can't: too few are counted at the pop. So
-  on level 5, after `wait`, `wait` and `a 3`, `b 1` is refused, though a meal would have brought the
-  raft back to three by the end of that move. The alternative is to count at the end of the move.
-- **Should the game say when a level can no longer be won?** Here it doesn't. That can happen on
-  levels 3 to 7, and on level 7 it does after 8 of the 13 first moves, including `wait`. The
-  alternatives are a warning, or levels that forgive more.
+There are none.
 
 ## Rules that must always hold
 1. My raft is always in one piece, even while a bubble is rolling.
@@ -22,10 +11,20 @@
 5. A refused move costs me nothing, and every other move counts as exactly one.
 6. The moves that are listed are exactly the moves that I can make.
 7. Every level can be won, and its par is the fewest moves that do it.
+8. I'm warned exactly when my level can't be won, and rescue puts me at the last position from which
+   it could.
+9. If I follow the hints, none is refused, and I win in just the number of moves promised. No play
+   is shorter.
+10. A hint changes nothing but my count of hints.
 
 ## Other rules that a player would notice
+- One move takes one bubble as far along the rim as the player likes.
+- Touching means being in neighboring cells, for weed and food just as for bubbles.
+- The snail needs three bubbles. They're counted at a pop, so a meal in the same move doesn't pay
+  for it.
+- A meal's bubble is blown at once, where the food was.
 - A move goes in this order: the roll and any pop, eating, the food's drift, and eating again. So
-  food that a roll reaches can't get away, and a meal that's about to arrive doesn't pay for a pop.
+  food that a roll reaches can't get away.
 - Food is only eaten by a raft at rest, and not by a bubble that rolls past it. A new bubble that
   touches more food makes another meal in the same move.
 - Food drifts one cell a move, in a straight line. It spends a move turning around when it meets a
@@ -39,6 +38,17 @@
 - Weed is still there, and as sharp, after a pop. The edge of the sea is like rock.
 - The snail crawls to the bubble nearest the raft's middle, and never stops a bubble from moving.
 - A bubble keeps its letter, and a popped bubble's letter isn't used again.
-- A level can become impossible to win, and the game doesn't say so. Undo takes a move back whole,
-  with its pop, its meals and its place in the count.
+- Undo takes a move back whole, with its pop, its meals and its place in the count.
+- A position is lost if no rolls and waits win from it. Whenever one is drawn, a warning gives the
+  fewest undos that reach one that isn't, and rescue does just those. A losing move is still listed,
+  allowed and counted, and so is play after it.
+- Among equally good moves, a hint takes the first letter in the alphabet, and then its lowest spot.
+  It names wait only if no roll is as good. In a lost position, it only repeats the warning.
+- A hint counts if it names a move, and asking again only counts once a move has been made or taken
+  back. Undo and rescue give no hints back, and starting a level sets the count to zero. A win shows
+  the count if it's above zero. Warnings and rescues are free.
+- Once a level is won, hint and rescue are refused as a move is.
+- Counts have no commas, so a warning says "1200 moves".
+- No reply takes over a second, and 1,000 moves, hints, undos, rescues and restarts on level 7 take
+  under ten seconds in all.
 - Any level can be chosen at any time, and nothing is saved between runs.
