@@ -26,6 +26,12 @@ pub type Refusal =
 // What happened in a roll. `meals` has the bubbles that the snail blew.
 pub data Roll { route: Route, is_popped: Bool, meals: List<Bubble> }
 
+// `index` is the bubble's place in the raft's list.
+pub type Move = roll(index: Size, to: Cell) | wait
+
+// A move, and the game as it would be after it.
+pub data Outcome { move: Move, game: Game }
+
 // Returns none unless the chart's bubbles make a raft, and they and the food are in safe water.
 // Each piece of food needs a cell to itself, out of reach, or a bubble could end up on top of it.
 pub fn Game.start(chart: Chart) -> Game? {
@@ -181,10 +187,16 @@ pub fn Game.roll(edit self, index: Size, to: Cell) -> Roll {
     raft.stays_one_piece(others, Bubble { ..rolling, cell })
   }
 
-  is_popped = @sea.is_sharp(to)
-  if is_popped { @raft.pop(index) } else { @raft.shift(index, to) }
+  Roll { route, is_popped: @sea.is_sharp(to), meals: @land(index, to) }
+}
+
+// Finishes a roll that's known to be fair, and returns the bubbles that the snail blew.
+fn Game.land(edit self, index: Size, to: Cell) -> List<Bubble> {
+  proved require is_fair_move(@sea, @raft.bubbles, index, to)
+
+  if @sea.is_sharp(to) { @raft.pop(index) } else { @raft.shift(index, to) }
   count_move(edit @moves)
-  Roll { route, is_popped, meals: feed(edit @raft, edit @food, @sea) }
+  feed(edit @raft, edit @food, @sea)
 }
 
 // Lets one move go by, and returns the bubbles that the snail blew.
@@ -199,6 +211,24 @@ pub fn Game.wait(edit self) -> List<Bubble> {
 
   count_move(edit @moves)
   feed(edit @raft, edit @food, @sea)
+}
+
+// Tries every move. That's much quicker than a `roll` for each, which would find its route again.
+pub fn Game.outcomes(self) -> List<Outcome> {
+  var found = List<Outcome>()
+  for index in 0..@raft.bubbles.size {
+    routes = @routes(index) catch _ { continue }
+    for route in routes {
+      var rolled = copy self
+      _ = rolled.land(index, route.end())
+      found.push(Outcome { move: :roll(index, route.end()), game: rolled })
+    }
+  }
+
+  var waited = copy self
+  _ = waited.wait()
+  found.push(Outcome { move: :wait, game: waited })
+  found
 }
 
 // This would overflow after 2^56 moves, which is the only way that a move can panic.

@@ -211,3 +211,33 @@ test "the food drifts and is eaten as the model's is, move after move" (seed: u6
       == model.bubbles[unfed..].map(bubble => bubble.name).sorted()
   }
 }
+
+test "there's an outcome for each move that discs could make, and it's what that move does" (
+  seed: u64,
+) {
+  var rng = random.new(seed)
+  var game = random_game(edit rng)
+  for _ in 0..6 {
+    var rolls = List<(Size, Cell)>(), allowed = List<(Size, Cell)>()
+    for index in 0..game.raft.bubbles.size {
+      for to in destinations(game, index) { allowed.push((index, to)) }
+    }
+
+    outcomes = game.outcomes()
+    for outcome in outcomes {
+      var played = copy game
+      match outcome.move {
+        :wait => _ = played.wait()
+        :roll(index, to) => {
+          _ = played.roll(index, to)
+          rolls.push((index, to))
+        }
+      }
+
+      expect outcome.game == played
+    }
+
+    expect rolls.sorted() == allowed and outcomes.size == allowed.size + 1
+    game = outcomes[rng.below(outcomes.size)].game
+  }
+}
