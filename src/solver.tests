@@ -54,3 +54,16 @@ pub fn solve(start: Game, may_pop: Bool = true) -> List<Move>? {
 
   none
 }
+
+// Visits each position that play can reach, with its moves and the games that they lead to.
+pub fn visit_all(start: Game, visit: fn(Game, [(Move, Game)])) {
+  var seen = Set.of([position(start)]), waiting: List<Game> = [start]
+  while waiting.pop() is some(game) {
+    allowed = if game.is_won() { List<Move>() } else { moves(game, may_pop: true) }
+    played = allowed.map(move => (move, after(game, move)))
+    visit(game, played)
+    for (_, next) in played {
+      if seen.add(position(next)) { waiting.push(next) }
+    }
+  }
+}
