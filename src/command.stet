@@ -5,6 +5,7 @@ pub type Command =
   | ask(bubble: Char)
   | wait
   | undo
+  | rescue
   | restart
   | next
   | level(Int)
@@ -20,6 +21,7 @@ pub fn parse(line: Str) -> Command? {
     [] | ["LOOK"] => :look
     ["WAIT"] => :wait
     ["UNDO"] => :undo
+    ["RESCUE"] => :rescue
     ["RESTART"] => :restart
     ["NEXT"] => :next
     ["LEVEL", digits] => :level(try digits.parse_digits(10))

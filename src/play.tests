@@ -1,5 +1,6 @@
 // Types lines at random, and checks each reply against a game that's played alongside.
 import random
+import ./atlas { Atlas }
 import ./game { Game, Refusal }
 import ./hex { Cell }
 import ./levels { level, levels }
@@ -13,15 +14,28 @@ type Player {
   session: Session,
   number: Int,
   game: Game,
+  atlas: Atlas?,  // A random sea has too many positions to survey, so it gets no help.
   picture: Text = "",
   past: List<(Game, Text)> = [],  // This has the game and its picture before each move.
 }
 
 fn Player.say(edit self, line: Str) -> Text { @session.answer(line) else panic("it quit") }
 
-// The reply ends with a picture of the game, its counts, and its moves or the verdict.
+fn Player.is_lost(self, game: Game) -> Bool { @atlas is some(known) and known.is_lost(game) }
+
+fn Player.undos_needed(self) -> Int {
+  @past.count(((game, _)) => @is_lost(game)) + Int(@is_lost(@game))
+}
+
+fn Player.warning(self) -> Text {
+  moves = @undos_needed().with_noun("move")
+  "This level can't be won from here. Type rescue to take back {moves}."
+}
+
+// The reply ends with a picture of the game, its counts, its moves or the verdict, and any warning.
 fn Player.read_scene(edit self, reply: Str) {
-  lines = reply.lines()
+  var lines = reply.lines()
+  if @is_lost(@game) { expect lines.pop() == @warning() }
   at = lines.find_where(line => line.starts_with("Moves: ")) else panic("no counts in {reply}")
   height = 1 + 2 * (@game.sea.tiles.keys().map(cell => Int(cell.y)).max() else panic("no sea"))
   @picture = lines[at - 1 - height..at - 1].join("\n")
@@ -114,7 +128,23 @@ fn Player.undo(edit self) {
   expect @picture == picture
 }
 
+fn Player.rescue(edit self) {
+  if @game.food.is_empty() { return @expect_refusal("rescue", all_eaten) }
+  undos = @undos_needed()
+  if undos == 0 {
+    return @expect_refusal("rescue", "This level can still be won.")
+  }
+
+  var by_undos = copy self
+  for _ in 0..undos { by_undos.undo() }
+  event = if undos == 1 { "The move is taken back." } else { "{undos} moves are taken back." }
+  expect @say("rescue") == "{event}\n\n{by_undos.say("look")}"
+  expect @session == by_undos.session
+  self = by_undos
+}
+
 fn Player.begin(edit self, line: Str, number: Int) {
+  if @atlas is none or number != @number { @atlas = Atlas.survey(level(number).start()) }
   @number = number
   @game = level(number).start()
   @past.clear()
@@ -123,11 +153,12 @@ fn Player.begin(edit self, line: Str, number: Int) {
 
 // Plays at random, and then takes every move back. `session` has to be at the start of `game`.
 pub fn play_at_random(take session: Session, number: Int, take game: Game, edit rng: random.Rng) {
-  var player = Player { session, number, game }
+  atlas = if game == level(number).start() { some(Atlas.survey(game)) } else { none }
+  var player = Player { session, number, game, atlas }
   player.read_scene(player.say("look"))
   for _ in 0..30 {
     index = rng.below(player.game.raft.bubbles.size)
-    match rng.below(40) {
+    match rng.below(42) {
       0..=15 => if rng.choice(model.destinations(player.game, index)) is some(to) {
         player.roll(index, to)
       }
@@ -143,6 +174,7 @@ pub fn play_at_random(take session: Session, number: Int, take game: Game, edit 
         player.expect_same()
       }
       38 => player.begin("restart", player.number)
+      39..=40 => player.rescue()
       else => if player.number < levels.size {
         player.begin("next", player.number + 1)
       } else {

@@ -1,4 +1,5 @@
 // Answers the player's lines.
+import ./atlas { Atlas }
 import ./command { Command }
 import ./game { Game, Refusal, is_fair_move }
 import ./hex { Cell }
@@ -22,6 +23,7 @@ const help = """
     a        say where A can go, or why it can't
     wait     let the food drift for one move
     undo     take back a move
+    rescue   take back moves until the level can be won again
     restart  start this level again
     next     go on to the next level
     levels   list the levels, and level 3 goes to the third
@@ -35,14 +37,22 @@ type Complaint { message: Text }
 pub type Session {
   number: LevelNumber,
   game: Game,
-  past: List<Game> = [],  // This has the game as it was before each move.
+  past: List<Game> = [],             // This has the game as it was before each move.
+  atlases: Map<LevelNumber, Atlas>,  // These are slow to make, so each level's is kept.
   has_color: Bool,
 }
   // Every move that's counted can be taken back, and that lowers the count by one.
   claim @game.moves == @past.size and every moves, game in @past { game.moves == moves }
+  claim @atlases.has(@number)
 
 pub fn Session.new(number: LevelNumber, has_color: Bool) -> Session {
-  Session { number, game: level(number).start(), has_color }
+  begin(number, Map(), has_color)
+}
+
+fn begin(number: LevelNumber, take atlases: Map<LevelNumber, Atlas>, has_color: Bool) -> Session {
+  game = level(number).start()
+  if not atlases.has(number) { atlases[number] = Atlas.survey(game) }
+  Session { number, game, atlases, has_color }
 }
 
 pub fn Session.greeting(self) -> Text {
@@ -63,11 +73,15 @@ fn Session.obey(edit self, typed: Command) -> Text? {
   // A line that's refused changes nothing.
   claim if fails { identical(self, old self) }
 
-  // A move saves the whole game as it was, and undo brings back the last that was saved.
+  // A move saves the whole game as it was, and undo brings back the last that was saved. A rescue
+  // does what some number of undos would.
   claim if succeeds {
     match typed {
       :roll(_, _) | :wait => @number == old @number and identical(@past, old @past + [old @game])
       :undo => @number == old @number and identical(@past + [@game], old @past)
+      :rescue => @number == old @number
+        and @past.size < old @past.size
+        and identical(@past + [@game], (old @past)[..@past.size + 1])
       :restart | :next | :level(_) => @past.is_empty()
       :ask(_) | :levels | :look | :help | :quit => identical(self, old self)
     }
@@ -83,6 +97,7 @@ fn Session.obey(edit self, typed: Command) -> Text? {
         and is_fair_move(before.sea, before.raft.bubbles, index, to))
     :wait => succeeds == not before.food.is_empty()
     :undo => succeeds == (before.moves > 0)
+    :rescue => succeeds == (not before.food.is_empty() and (old self).is_lost(before))
     :next => succeeds == (old @number < levels.size)
     :level(number) => succeeds == (1 <= number <= levels.size)
     :ask(_) => true  // It changes nothing either way.
@@ -94,6 +109,7 @@ fn Session.obey(edit self, typed: Command) -> Text? {
     :ask(name) => @describe(name)
     :wait => @wait()
     :undo => @undo()
+    :rescue => @rescue()
     :restart => @go_to(@number)
     :next => @go_on()
     :level(number) => @go_to(number)
@@ -128,8 +144,43 @@ fn Session.wait(edit self) -> Text {
 }
 
 fn Session.undo(edit self) -> Text {
-  @game = @past.pop() else fail Complaint { message: "There's no move to take back." }
-  "The move is taken back.\n\n{@scene()}"
+  if @past.is_empty() { fail Complaint { message: "There's no move to take back." } }
+  @take_back(1)
+}
+
+fn Session.rescue(edit self) -> Text {
+  @refuse_if_won()
+  if not @is_lost(@game) { fail Complaint { message: "This level can still be won." } }
+  @take_back(@undos_to_rescue())
+}
+
+fn Session.take_back(edit self, moves: Size) -> Text {
+  require 1 <= moves <= @past.size
+
+  kept = @past.size - moves
+  @game = @past[kept]
+  @past.truncate(kept)
+  subject = if moves == 1 { "The move is" } else { "{moves} moves are" }
+  "{subject} taken back.\n\n{@scene()}"
+}
+
+fn Session.is_lost(self, game: Game) -> Bool { @atlases[@number].is_lost(game) }
+
+// No level starts lost, and a lost game stays lost, so a binary search finds where it went wrong.
+fn Session.undos_to_rescue(self) -> Size {
+  require @is_lost(@game)
+
+  @past.size + 1 - @past.partition_point(game => not @is_lost(game))
+}
+
+fn Session.warning(self) -> Text {
+  moves = counted(@undos_to_rescue(), "move")
+  "This level can't be won from here. Type rescue to take back {moves}."
+}
+
+// `with_noun` would put commas in a large number, and the count of moves has none.
+fn counted(count: Int, noun: Str) -> Text {
+  if count == 1 { "1 {noun}" } else { "{count} {noun}s" }
 }
 
 fn Session.go_on(edit self) -> Text {
@@ -144,7 +195,7 @@ fn Session.go_to(edit self, wanted: Int) -> Text {
   number = LevelNumber.of(wanted)
     else fail Complaint { message: "The levels go from 1 to {levels.size}." }
 
-  self = Session(number, @has_color)
+  self = begin(number, replace(edit @atlases, Map()), @has_color)
   @introduction()
 }
 
@@ -202,7 +253,8 @@ fn Session.introduction(self) -> Text {
 fn Session.scene(self) -> Text {
   counts = "Moves: {@game.moves} (par {level(@number).par})   "
     + "Bubbles: {@game.raft.bubbles.size} (needs {min_bubbles})   Food left: {@game.food.size}"
-  last = if @game.is_won() { @verdict() } else { view.free_bubbles(@game) }
+  var last = if @game.is_won() { @verdict() } else { view.free_bubbles(@game) }
+  if @is_lost(@game) { last += "\n{@warning()}" }
   "{view.draw(@game, @has_color)}\n\n{counts}\n{last}"
 }
 

@@ -4,6 +4,7 @@ import ./model
 import ./play
 import ./solver
 
+// The session keeps the first level's atlas, so it gives no help in this sea.
 fn playing(picture: Str) -> Session {
   game = Game.start(chart.parse(picture)) else panic("not a raft")
   Session { ..Session(1, has_color: false), game }
@@ -56,20 +57,21 @@ test "waiting counts as a move, and nothing moves once the food is gone" {
   reply = session.answer("wait") else panic("it quit")
   expect reply.contains("The snail eats, and blows bubble D.")
   expect reply.contains("The snail is fed, in 4 moves. That's 1 over par.")
-  expect first_line(session.answer(each("wait", "a 1", "a"))).starts_with("The snail has eaten all")
+  expect first_line(session.answer(each("wait", "a 1", "a", "rescue")))
+    .starts_with("The snail has eaten all")
   expect session.game.moves == 4
 }
 
 // The level's sea is swapped for one that's won in a single wait.
 fn won(number: LevelNumber) -> Session {
-  var session = Session { ..playing("o o o . ←"), number }
+  var session = Session { ..Session(number, has_color: false), game: playing("o o o . ←").game }
   _ = session.answer("wait")
   session
 }
 
 test "once the last level is won, the player isn't sent on to the next" {
   var session = won(levels.size)
-  expect session.answer(each("wait", "a 1", "a"))
+  expect session.answer(each("wait", "a 1", "a", "rescue"))
     == "The snail has eaten all the food here. Try levels, undo or restart."
 }
 
@@ -87,9 +89,10 @@ fn suggestions(reply: Str) -> List<Text> {
   found
 }
 
-const sample_lines = "a 7,a 99,a,z,wait,undo,restart,next,level 0,levels,look,help,jump"
+const sample_lines = "a 7,a 99,a,z,wait,undo,rescue,restart,next,level 0,levels,look,help,jump"
 
 test "every command that the game suggests works, on any level, before and after it's won" {
+  set_time_limit(120s)
   number = each(1..=levels.size)
   start = if each(false, true) { won(number) } else { Session(number, has_color: false) }
   var tried = 0
@@ -194,6 +197,7 @@ test "every reply shows the game, and undo retraces it, in random play of a leve
   number: LevelNumber,
   seed: u64,
 ) {
+  set_time_limit(120s)
   var rng = random.new(seed)
   play.play_at_random(Session(number, has_color: false), number, level(number).start(), edit rng)
 }
@@ -210,5 +214,40 @@ test "every reply shows the game, and undo retraces it, in random play of a rand
 test "help explains every command" {
   var session = Session(1, has_color: false)
   reply = session.answer("help") else panic("it quit")
-  expect reply.contains("\n  {each("wait", "undo", "restart", "next", "levels", "look", "quit")} ")
+  word = each("wait", "undo", "rescue", "restart", "next", "levels", "look", "quit")
+  expect reply.contains("\n  {word} ")
+}
+
+// Types each of the lines, which have commas between them, and returns the last reply.
+fn Session.say(edit self, lines: Str) -> Text {
+  var reply = ""
+  for line in lines.split(',') { reply = @answer(line) else panic("it quit") }
+  reply
+}
+
+fn warning_of(moves: Str) -> Text {
+  "This level can't be won from here. Type rescue to take back {moves}."
+}
+
+test "a lost position is drawn with a warning, and play goes on" {
+  var session = Session(7, has_color: false)
+  start = session.scene()
+  expect session.say("wait").ends_with("  C rolls to 1-2 4\n{warning_of("1 move")}")
+  expect session.say("a 2").ends_with("  B rolls to 1-6\n{warning_of("2 moves")}")
+  expect session.say("a") == "A rolls to 2 4-6."
+  expect session.say("a 1,undo").ends_with(warning_of("1 move"))
+  expect session.say("look").ends_with(warning_of("1 move"))
+  expect session.say("rescue") == "The move is taken back.\n\n{start}"
+  expect session.say("rescue") == "This level can still be won."
+  expect session.say("wait,RESCUE") == "The move is taken back.\n\n{start}"
+}
+
+test "rescue stops at the last position that can be won, and earlier moves can still be undone" {
+  var session = Session(6, has_color: false)
+  second = session.say("a 4,a 1,look")
+  third = session.say("a 4,look")
+  expect session.say("b 3").ends_with(warning_of("1 move"))
+  expect session.say("c 3").ends_with(warning_of("2 moves"))
+  expect session.say("rescue") == "2 moves are taken back.\n\n{third}"
+  expect session.say("undo") == "The move is taken back.\n\n{second}"
 }

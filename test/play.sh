@@ -22,3 +22,8 @@ There's no move to take back."
 { head -c 10000000 /dev/zero | tr '\0' a; printf '\nb 6\n'; } | "$PROGRAM" > out
 expect_line "I don't understand. Type a letter and a number, such as a 7, or type help."
 expect_line "B rolls 3 cells."
+
+# A long game that was lost at its first move is rescued in one step.
+{ echo level 7; yes wait | head -20000; echo rescue; } | "$PROGRAM" | grep -e back > out
+expect_line "This level can't be won from here. Type rescue to take back 20000 moves."
+expect_line "20000 moves are taken back."
