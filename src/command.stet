@@ -4,6 +4,7 @@ pub type Command =
   | roll(bubble: Char, spot: Int)
   | ask(bubble: Char)
   | wait
+  | hint
   | undo
   | rescue
   | restart
@@ -20,6 +21,7 @@ pub fn parse(line: Str) -> Command? {
   match typed.words().list() {
     [] | ["LOOK"] => :look
     ["WAIT"] => :wait
+    ["HINT"] => :hint
     ["UNDO"] => :undo
     ["RESCUE"] => :rescue
     ["RESTART"] => :restart

@@ -4,6 +4,7 @@ test "a roll can be typed in several ways" {
 
 test "words are commands, and a lone letter asks about a bubble" {
   expect parse("Wait") == :wait
+  expect parse("hInT") == :hint and parse("Rescue") == :rescue
   expect parse("level 3") == :level(3)
   expect parse("w") == :ask('W')
   expect parse("") == :look

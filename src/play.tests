@@ -71,7 +71,10 @@ fn Player.expect_move(edit self, line: Str, take next: Game, event: Str, meals: 
   @read_scene(reply)
 }
 
-const all_eaten = "The snail has eaten all the food here. Try next, undo or restart."
+fn Player.all_eaten(self) -> Text {
+  onward = if @number == 7 { "levels" } else { "next" }
+  "The snail has eaten all the food here. Try {onward}, undo or restart."
+}
 
 fn Player.number_of(self, cell: Cell) -> Int {
   screen.numbered_cells(@picture, @game).filter((_, each) => each == cell).keys()[0]
@@ -90,7 +93,7 @@ fn Player.words_for(self, refusal: Refusal) -> Text {
 fn Player.roll(edit self, index: Size, to: Cell) {
   (name, spot) = (@game.raft.bubbles[index].name, @number_of(to))
   line = "{name} {spot}"
-  if @game.food.is_empty() { return @expect_refusal(line, all_eaten) }
+  if @game.food.is_empty() { return @expect_refusal(line, @all_eaten()) }
   var next = copy @game
   roll = next.roll(index, to) catch refusal {
     return @expect_refusal(line, "{name} can't go to {spot}: {@words_for(refusal)}.")
@@ -104,7 +107,7 @@ fn Player.roll(edit self, index: Size, to: Cell) {
 // Asking about a bubble gives its line of the list, or the reason why it has none.
 fn Player.ask(edit self, index: Size) {
   name = @game.raft.bubbles[index].name
-  if @game.food.is_empty() { return @expect_refusal("{name}", all_eaten) }
+  if @game.food.is_empty() { return @expect_refusal("{name}", @all_eaten()) }
   _ = @game.routes(index) catch refusal {
     return @expect_refusal("{name}", "{name} can't move: {@words_for(refusal)}.")
   }
@@ -115,7 +118,7 @@ fn Player.ask(edit self, index: Size) {
 }
 
 fn Player.wait(edit self) {
-  if @game.food.is_empty() { return @expect_refusal("wait", all_eaten) }
+  if @game.food.is_empty() { return @expect_refusal("wait", @all_eaten()) }
   var next = copy @game
   meals = next.wait()
   @expect_move("wait", next, "The snail waits.", meals)
@@ -129,7 +132,7 @@ fn Player.undo(edit self) {
 }
 
 fn Player.rescue(edit self) {
-  if @game.food.is_empty() { return @expect_refusal("rescue", all_eaten) }
+  if @game.food.is_empty() { return @expect_refusal("rescue", @all_eaten()) }
   undos = @undos_needed()
   if undos == 0 {
     return @expect_refusal("rescue", "This level can still be won.")
@@ -143,6 +146,45 @@ fn Player.rescue(edit self) {
   self = by_undos
 }
 
+// Returns the line that the hint says to type, and the number of moves that it promises.
+fn Player.hint(edit self) -> (Text, Int)? {
+  outlook = (try @atlas).outlook(@game)
+  reply = @say("hint")
+  @expect_same()
+  if outlook is some(:win_in(moves)) and moves > 0 {
+    extra = @past.size + moves - level(@number).par
+    score = if extra > 0 { "{extra} over par" } else { "at par" }
+    (advice, promise) = reply.cut('.')
+    expect promise == " You can win in {moves.with_noun("more move")}, {score}."
+    return (advice.trim_prefix("Try "), moves)
+  }
+
+  expect reply == if @game.food.is_empty() { @all_eaten() } else { @warning() }
+  none
+}
+
+// Each hinted move is counted, and the last of those that were promised wins.
+fn Player.follow_hints(edit self) {
+  (_, promised) = @hint() else return
+  finish = @past.size + promised
+  while @hint() is some((advice, moves)) {
+    expect @past.size + moves == finish
+    if advice == "wait" {
+      @wait()
+    } else {
+      index = @game.raft.bubbles.find_where(bubble => bubble.name.lower_ascii() == Char(advice[0]))
+      spot = advice[2..].trim_suffix(", and let it pop").to_int() else panic("no spot in {advice}")
+      to = screen.numbered_cells(@picture, @game)[spot]
+      expect advice.ends_with("pop") == model.touches_weed(@game, model.center(to))
+      @roll(index else panic("no bubble in {advice}"), to)
+    }
+
+    expect @past.size + moves - 1 == finish
+  }
+
+  expect @game.food.is_empty() and @past.size == finish
+}
+
 fn Player.begin(edit self, line: Str, number: Int) {
   if @atlas is none or number != @number { @atlas = Atlas.survey(level(number).start()) }
   @number = number
@@ -151,14 +193,15 @@ fn Player.begin(edit self, line: Str, number: Int) {
   @read_scene(@say(line))
 }
 
-// Plays at random, and then takes every move back. `session` has to be at the start of `game`.
+// Plays at random, follows any hints, and then takes every move back. `session` has to be at the
+// start of `game`.
 pub fn play_at_random(take session: Session, number: Int, take game: Game, edit rng: random.Rng) {
   atlas = if game == level(number).start() { some(Atlas.survey(game)) } else { none }
   var player = Player { session, number, game, atlas }
   player.read_scene(player.say("look"))
   for _ in 0..30 {
     index = rng.below(player.game.raft.bubbles.size)
-    match rng.below(42) {
+    match rng.below(46) {
       0..=15 => if rng.choice(model.destinations(player.game, index)) is some(to) {
         player.roll(index, to)
       }
@@ -175,6 +218,7 @@ pub fn play_at_random(take session: Session, number: Int, take game: Game, edit 
       }
       38 => player.begin("restart", player.number)
       39..=40 => player.rescue()
+      41..=44 => _ = player.hint()
       else => if player.number < levels.size {
         player.begin("next", player.number + 1)
       } else {
@@ -183,5 +227,6 @@ pub fn play_at_random(take session: Session, number: Int, take game: Game, edit 
     }
   }
 
+  player.follow_hints()
   for _ in 0..=player.past.size { player.undo() }
 }

@@ -1,8 +1,9 @@
 // Answers the player's lines.
 import ./atlas { Atlas }
 import ./command { Command }
-import ./game { Game, Refusal, is_fair_move }
+import ./game { Game, Move, Refusal, is_fair_move }
 import ./hex { Cell }
+import ./hint { suggest }
 import ./levels { LevelNumber, level, levels }
 import ./raft { Bubble, min_bubbles }
 import ./view
@@ -22,6 +23,7 @@ const help = """
     a 7      roll bubble A to spot 7
     a        say where A can go, or why it can't
     wait     let the food drift for one move
+    hint     name the first move of a shortest win. Hints are counted.
     undo     take back a move
     rescue   take back moves until the level can be won again
     restart  start this level again
@@ -83,7 +85,7 @@ fn Session.obey(edit self, typed: Command) -> Text? {
         and @past.size < old @past.size
         and identical(@past + [@game], (old @past)[..@past.size + 1])
       :restart | :next | :level(_) => @past.is_empty()
-      :ask(_) | :levels | :look | :help | :quit => identical(self, old self)
+      :ask(_) | :hint | :levels | :look | :help | :quit => identical(self, old self)
     }
   }
 
@@ -96,6 +98,7 @@ fn Session.obey(edit self, typed: Command) -> Text? {
         and view.spots(before).get(spot - 1) is some(to)
         and is_fair_move(before.sea, before.raft.bubbles, index, to))
     :wait => succeeds == not before.food.is_empty()
+    :hint => succeeds == (not before.food.is_empty() and not (old self).is_lost(before))
     :undo => succeeds == (before.moves > 0)
     :rescue => succeeds == (not before.food.is_empty() and (old self).is_lost(before))
     :next => succeeds == (old @number < levels.size)
@@ -108,6 +111,7 @@ fn Session.obey(edit self, typed: Command) -> Text? {
     :roll(name, spot) => @roll(name, spot)
     :ask(name) => @describe(name)
     :wait => @wait()
+    :hint => @hint()
     :undo => @undo()
     :rescue => @rescue()
     :restart => @go_to(@number)
@@ -141,6 +145,23 @@ fn Session.wait(edit self) -> Text {
   @past.push(@game)
   meals = @game.wait()
   @report("The snail waits.", meals)
+}
+
+fn Session.hint(self) -> Text {
+  @refuse_if_won()
+  if @is_lost(@game) { fail Complaint { message: @warning() } }
+  best = suggest(@atlases[@number], @game) else panic("the atlas has every position of its level")
+  extra = @game.moves + best.moves_to_win - level(@number).par
+  score = if extra == 0 { "at par" } else { "{extra} over par" }
+  moves = counted(best.moves_to_win, "more move")
+  "Try {advice(@game, best.move)}. You can win in {moves}, {score}."
+}
+
+// Gives a move as it would be typed.
+fn advice(game: Game, move: Move) -> Text {
+  :roll(index, to) = move else return "wait"
+  line = "{game.raft.bubbles[index].name.lower_ascii()} {view.spot_number(view.spots(game), to)}"
+  if game.sea.is_sharp(to) { "{line}, and let it pop" } else { line }
 }
 
 fn Session.undo(edit self) -> Text {

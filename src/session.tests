@@ -57,7 +57,7 @@ test "waiting counts as a move, and nothing moves once the food is gone" {
   reply = session.answer("wait") else panic("it quit")
   expect reply.contains("The snail eats, and blows bubble D.")
   expect reply.contains("The snail is fed, in 4 moves. That's 1 over par.")
-  expect first_line(session.answer(each("wait", "a 1", "a", "rescue")))
+  expect first_line(session.answer(each("wait", "a 1", "a", "hint", "rescue")))
     .starts_with("The snail has eaten all")
   expect session.game.moves == 4
 }
@@ -71,7 +71,7 @@ fn won(number: LevelNumber) -> Session {
 
 test "once the last level is won, the player isn't sent on to the next" {
   var session = won(levels.size)
-  expect session.answer(each("wait", "a 1", "a", "rescue"))
+  expect session.answer(each("wait", "a 1", "a", "hint", "rescue"))
     == "The snail has eaten all the food here. Try levels, undo or restart."
 }
 
@@ -89,7 +89,7 @@ fn suggestions(reply: Str) -> List<Text> {
   found
 }
 
-const sample_lines = "a 7,a 99,a,z,wait,undo,rescue,restart,next,level 0,levels,look,help,jump"
+const sample_lines = "a 7,a 99,a,z,wait,hint,undo,rescue,restart,next,level 0,levels,look,help,jump"
 
 test "every command that the game suggests works, on any level, before and after it's won" {
   set_time_limit(120s)
@@ -214,7 +214,7 @@ test "every reply shows the game, and undo retraces it, in random play of a rand
 test "help explains every command" {
   var session = Session(1, has_color: false)
   reply = session.answer("help") else panic("it quit")
-  word = each("wait", "undo", "rescue", "restart", "next", "levels", "look", "quit")
+  word = each("wait", "hint", "undo", "rescue", "restart", "next", "levels", "look", "quit")
   expect reply.contains("\n  {word} ")
 }
 
@@ -250,4 +250,30 @@ test "rescue stops at the last position that can be won, and earlier moves can s
   expect session.say("c 3").ends_with(warning_of("2 moves"))
   expect session.say("rescue") == "2 moves are taken back.\n\n{third}"
   expect session.say("undo") == "The move is taken back.\n\n{second}"
+}
+
+test "a hint names a roll, a pop or a wait, and compares the win with par" {
+  (lines, reply) = each(
+    ("HINT", "Try a 6. You can win in 3 more moves, at par."),
+    ("a 6,hint", "Try b 6. You can win in 2 more moves, at par."),
+    ("a 6,b 6,hint", "Try c 6. You can win in 1 more move, at par."),
+    ("a 3,hint", "Try a 6. You can win in 3 more moves, 1 over par."),
+    ("a 3,c 1,hint", "Try b 1. You can win in 6 more moves, 5 over par."),
+    ("level 5,a 3,hint", "Try b 1, and let it pop. You can win in 12 more moves, at par."),
+    ("level 5,a 2,a 4,b 1,f 2,c 2,d 5,hint", "Try d 4. You can win in 8 more moves, 1 over par."),
+    (
+      "level 6,a 4,a 1,a 4,b 3,c 3,rescue,hint",
+      "Try a 5. You can win in 35 more moves, 24 over par.",
+    ),
+    ("level 6,a 4,a 1,a 6,b 4,c 4,hint", "Try wait. You can win in 33 more moves, 24 over par."),
+    (
+      "level 6,a 4,a 1,a 6,b 4,c 4,wait,hint",
+      "Try a 3. You can win in 32 more moves, 24 over par.",
+    ),
+    ("level 7,wait,hint", "This level can't be won from here. Type rescue to take back 1 move."),
+    ("level 7,wait,rescue,hint", "Try a 2. You can win in 22 more moves, at par."),
+  )
+
+  var session = Session(1, has_color: false)
+  expect session.say(lines) == reply
 }
