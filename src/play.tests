@@ -17,6 +17,8 @@ type Player {
   atlas: Atlas?,  // A random sea has too many positions to survey, so it gets no help.
   picture: Text = "",
   past: List<(Game, Text)> = [],  // This has the game and its picture before each move.
+  changes: Int = 0,               // This counts the moves that were made or taken back.
+  hinted_at: Set<Int> = Set(),    // This has the value of `changes` at each hint that named a move.
 }
 
 fn Player.say(edit self, line: Str) -> Text { @session.answer(line) else panic("it quit") }
@@ -46,6 +48,8 @@ fn Player.read_scene(edit self, reply: Str) {
 
   if @game.food.is_empty() {
     expect lines[at + 1].starts_with("The snail is fed, in {@past.size} moves.")
+    expect lines[at + 2..lines.size - 1].join("\n")
+      == if @hinted_at.is_empty() { "" } else { "Hints used: {@hinted_at.size}" }
   } else {
     screen.check_list(lines[at + 1..].join("\n"), @picture, @game)
   }
@@ -65,6 +69,7 @@ fn Player.expect_refusal(edit self, line: Str, reply: Str) {
 
 fn Player.expect_move(edit self, line: Str, take next: Game, event: Str, meals: [Bubble]) {
   @past.push((replace(edit @game, next), @picture))
+  @changes += 1
   reply = @say(line)
   eaten = meals.map(bubble => "The snail eats, and blows bubble {bubble.name}.\n").join("")
   expect reply.starts_with("{event}\n{eaten}\n")
@@ -127,6 +132,7 @@ fn Player.wait(edit self) {
 fn Player.undo(edit self) {
   (game, picture) = @past.pop() else return @expect_refusal("undo", "There's no move to take back.")
   @game = game
+  @changes += 1
   @read_scene(@say("undo"))
   expect @picture == picture
 }
@@ -156,6 +162,7 @@ fn Player.hint(edit self) -> (Text, Int)? {
     score = if extra > 0 { "{extra} over par" } else { "at par" }
     (advice, promise) = reply.cut('.')
     expect promise == " You can win in {moves.with_noun("more move")}, {score}."
+    @hinted_at.add(@changes)
     return (advice.trim_prefix("Try "), moves)
   }
 
@@ -190,6 +197,7 @@ fn Player.begin(edit self, line: Str, number: Int) {
   @number = number
   @game = level(number).start()
   @past.clear()
+  @hinted_at.clear()
   @read_scene(@say(line))
 }
 

@@ -39,7 +39,9 @@ type Complaint { message: Text }
 pub type Session {
   number: LevelNumber,
   game: Game,
-  past: List<Game> = [],             // This has the game as it was before each move.
+  past: List<Game> = [],  // This has the game as it was before each move.
+  hints_used: Size = 0,
+  has_hint: Bool = false,  // A hint has been counted since the last move was made or taken back.
   atlases: Map<LevelNumber, Atlas>,  // These are slow to make, so each level's is kept.
   has_color: Bool,
 }
@@ -85,7 +87,18 @@ fn Session.obey(edit self, typed: Command) -> Text? {
         and @past.size < old @past.size
         and identical(@past + [@game], (old @past)[..@past.size + 1])
       :restart | :next | :level(_) => @past.is_empty()
-      :ask(_) | :hint | :levels | :look | :help | :quit => identical(self, old self)
+      :hint => identical(self, Session { ..old self, hints_used: @hints_used, has_hint: @has_hint })
+      :ask(_) | :levels | :look | :help | :quit => identical(self, old self)
+    }
+  }
+
+  // A hint counts once until the game changes, and only starting a level lowers the count.
+  claim if succeeds {
+    match typed {
+      :hint => @has_hint and @hints_used == old @hints_used + if old @has_hint { 0 } else { 1 }
+      :roll(_, _) | :wait | :undo | :rescue => not @has_hint and @hints_used == old @hints_used
+      :restart | :next | :level(_) => not @has_hint and @hints_used == 0
+      :ask(_) | :levels | :look | :help | :quit => true  // These change nothing.
     }
   }
 
@@ -135,6 +148,7 @@ fn Session.roll(edit self, name: Char, spot: Int) -> Text {
   }
 
   @past.push(before)
+  @has_hint = false
   steps = (roll.route.cells.size - 1).with_noun("cell", "cells")
   ending = if roll.is_popped { ", touches the weed and pops!" } else { "." }
   @report("{name} rolls {steps}{ending}", roll.meals)
@@ -143,14 +157,18 @@ fn Session.roll(edit self, name: Char, spot: Int) -> Text {
 fn Session.wait(edit self) -> Text {
   @refuse_if_won()
   @past.push(@game)
+  @has_hint = false
   meals = @game.wait()
   @report("The snail waits.", meals)
 }
 
-fn Session.hint(self) -> Text {
+fn Session.hint(edit self) -> Text {
   @refuse_if_won()
   if @is_lost(@game) { fail Complaint { message: @warning() } }
   best = suggest(@atlases[@number], @game) else panic("the atlas has every position of its level")
+  if not @has_hint { @hints_used += 1 }
+  @has_hint = true
+
   extra = @game.moves + best.moves_to_win - level(@number).par
   score = if extra == 0 { "at par" } else { "{extra} over par" }
   moves = counted(best.moves_to_win, "more move")
@@ -181,6 +199,7 @@ fn Session.take_back(edit self, moves: Size) -> Text {
   kept = @past.size - moves
   @game = @past[kept]
   @past.truncate(kept)
+  @has_hint = false
   subject = if moves == 1 { "The move is" } else { "{moves} moves are" }
   "{subject} taken back.\n\n{@scene()}"
 }
@@ -288,5 +307,6 @@ fn Session.verdict(self) -> Text {
     "Type next to go on, or restart to try again."
   }
 
-  "The snail is fed, in {@game.moves} moves. {score}\n{onward}"
+  hints = if @hints_used > 0 { "Hints used: {@hints_used}\n" } else { "" }
+  "The snail is fed, in {@game.moves} moves. {score}\n{hints}{onward}"
 }

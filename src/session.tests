@@ -277,3 +277,28 @@ test "a hint names a roll, a pop or a wait, and compares the win with par" {
   var session = Session(1, has_color: false)
   expect session.say(lines) == reply
 }
+
+test "a win shows how many different hints were given since the level started" {
+  (lines, count) = each(
+    ("HINT,look,a 1,undo,rescue,hint,a 6,hint,b 6,hint,c 6", "Hints used: 3\n"),
+    ("hint,a 3,hint,undo,hint,a 6,b 6,c 6", "Hints used: 3\n"),
+    ("hint,wait,undo,hint,a 6,b 6,c 6", "Hints used: 2\n"),
+    ("hint,a,help,levels,level 8,jump,hint,a 6,b 6,c 6,hint,look", "Hints used: 1\n"),
+    ("a 6,b 6,c 6,undo,hint,c 6", "Hints used: 1\n"),
+    ("hint,restart,hint,a 6,b 6,c 6", "Hints used: 1\n"),
+    ("hint,a 3,hint,undo,hint,a 6,b 6,c 6,restart,a 6,b 6,c 6", ""),
+    ("hint,next,hint,level 1,a 6,b 6,c 6", ""),
+  )
+
+  var session = Session(1, has_color: false)
+  expect session.say(lines)
+    .ends_with("It can't be done in fewer!\n{count}Type next to go on, or restart to try again.")
+}
+
+test "warnings and rescues are free, and give no hint back" {
+  var session = Session(7, has_color: false)
+  _ = session.say("hint,wait,hint,rescue")
+  expect session.hints_used == 1
+  _ = session.say("hint")
+  expect session.hints_used == 2
+}
