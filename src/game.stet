@@ -193,6 +193,7 @@ pub fn Game.roll(edit self, index: Size, to: Cell) -> Roll {
 // Finishes a roll that's known to be fair, and returns the bubbles that the snail blew.
 fn Game.land(edit self, index: Size, to: Cell) -> List<Bubble> {
   proved require is_fair_move(@sea, @raft.bubbles, index, to)
+  claim result.size == old @food.size - @food.size
 
   if @sea.is_sharp(to) { @raft.pop(index) } else { @raft.shift(index, to) }
   count_move(edit @moves)
@@ -215,10 +216,27 @@ pub fn Game.wait(edit self) -> List<Bubble> {
 
 // Tries every move. That's much quicker than a `roll` for each, which would find its route again.
 pub fn Game.outcomes(self) -> List<Outcome> {
+  // Every fair roll is tried, and no other.
+  claim every index: Size, to: Cell {
+    tries(result, :roll(index, to)) == is_fair_move(@sea, @raft.bubbles, index, to)
+  }
+
+  claim tries(result, :wait)
+
   var found = List<Outcome>()
   for index in 0..@raft.bubbles.size {
+    invariant every i: Size, to: Cell {
+      tries(found, :roll(i, to)) == (i < index and is_fair_move(@sea, @raft.bubbles, i, to))
+    }
+
     routes = @routes(index) catch _ { continue }
-    for route in routes {
+    spec earlier = found
+    for at, route in routes {
+      invariant every i: Size, to: Cell {
+        tries(found, :roll(i, to))
+          == (tries(earlier, :roll(i, to)) or (i == index and rim.leads_to(routes[..at], to)))
+      }
+
       var rolled = copy self
       _ = rolled.land(index, route.end())
       found.push(Outcome { move: :roll(index, route.end()), game: rolled })
@@ -229,6 +247,10 @@ pub fn Game.outcomes(self) -> List<Outcome> {
   _ = waited.wait()
   found.push(Outcome { move: :wait, game: waited })
   found
+}
+
+spec fn tries(outcomes: [Outcome], move: Move) -> Bool {
+  any outcome in outcomes { outcome.move == move }
 }
 
 // This would overflow after 2^56 moves, which is the only way that a move can panic.

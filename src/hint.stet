@@ -1,12 +1,20 @@
 // Chooses the move to suggest.
 import ./atlas { Atlas }
-import ./game { Game, Move }
+import ./game { Game, Move, is_fair_move }
 
 // `moves_to_win` includes this move.
 pub data Hint { move: Move, moves_to_win: Int }
 
 // Returns the first move of a shortest win, or none if the game is lost or already won.
 pub fn suggest(atlas: Atlas, game: Game) -> Hint? {
+  // The move won't be refused, whatever the atlas says.
+  claim if result is some(given) {
+    not game.food.is_empty() and match given.move {
+      :roll(index, to) => is_fair_move(game.sea, game.raft.bubbles, index, to)
+      :wait => true
+    }
+  }
+
   if game.is_won() { return none }
   some(:win_in(moves_to_win)) = atlas.outlook(game) else return none
   best_rolls = game.outcomes()
