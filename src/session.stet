@@ -92,6 +92,11 @@ fn Session.obey(edit self, typed: Command) -> Text? {
     }
   }
 
+  // A rescue stops just before a move that lost the game.
+  claim if succeeds and typed is :rescue {
+    not @is_lost(@game) and @is_lost((old @past + [old @game])[@past.size + 1])
+  }
+
   // A hint counts once until the game changes, and only starting a level lowers the count.
   claim if succeeds {
     match typed {
