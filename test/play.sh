@@ -27,3 +27,20 @@ expect_line "B rolls 3 cells."
 { echo level 7; yes wait | head -20000; echo rescue; } | "$PROGRAM" | grep -e back > out
 expect_line "This level can't be won from here. Type rescue to take back 20000 moves."
 expect_line "20000 moves are taken back."
+
+# The slowest reply is the one that starts a level. The limits are on processor time, so that a busy
+# machine doesn't fail them.
+for level in 1 2 3 4 5 6 7; do
+  printf 'level %s\nhint\n' $level | (ulimit -t 1; exec "$PROGRAM") > out
+  grep -q '^Try .*, at par\.$' out
+done
+
+# A level is only surveyed once, however often it's started, so 1,000 commands take under ten seconds.
+for again in 'restart' 'level 3\nlevel 7'; do
+  {
+    echo level 7
+    for round in $(seq 125); do printf "hint\na 2\nhint\nundo\nwait\na 2\nrescue\n$again\n"; done
+  } | (ulimit -t 10; exec "$PROGRAM") > out
+  test "$(grep -cxF '2 moves are taken back.' out)" = 125
+  test "$(grep -cxF 'Try a 2. You can win in 22 more moves, at par.' out)" = 125
+done
