@@ -193,7 +193,12 @@ pub fn Game.roll(edit self, index: Size, to: Cell) -> Roll {
 // Finishes a roll that's known to be fair, and returns the bubbles that the snail blew.
 fn Game.land(edit self, index: Size, to: Cell) -> List<Bubble> {
   proved require is_fair_move(@sea, @raft.bubbles, index, to)
-  claim result.size == old @food.size - @food.size
+  spec others = (old @raft.bubbles).without(index)
+  spec landed = Bubble { ..(old @raft.bubbles)[index], cell: to }
+  spec unfed = if (old @sea).is_sharp(to) { others } else { others + [landed] }
+  claim @raft.bubbles == unfed + result and result.size == old @food.size - @food.size
+  claim is_feeding(@sea, unfed, old @food, result, @food)
+  claim @moves == old @moves + 1 and identical(@sea, old @sea)
 
   if @sea.is_sharp(to) { @raft.pop(index) } else { @raft.shift(index, to) }
   count_move(edit @moves)
