@@ -26,7 +26,7 @@ Free to move:
 Type `b 6` to roll bubble B to spot 6. The spots are numbered afresh after each move, and `a 7` and
 then `c 6` win this level. A letter by itself says where that bubble can go, or why it can't move.
 The other commands are `wait`, `undo`, `restart`, `next`, `levels`, `level 3`, `look`, `help` and
-`quit`.
+`quit`, and there's `hint` and `rescue` for when you're stuck.
 
 | Symbol | What it is |
 |-|-|
@@ -38,6 +38,20 @@ The other commands are `wait`, `undo`, `restart`, `next`, `levels`, `level 3`, `
 One move rolls a bubble any distance, as long as the others hold together without it. It can slide
 along a rock, but can't squeeze between two bubbles. A terminal that can show color gets it, unless
 `NO_COLOR` is set.
+
+## If you're stuck
+- **The warning.** Some moves leave no way to win. The game says so under each picture from then on,
+  and lets you play on.
+- **`rescue`** takes back just enough moves that the level can be won again.
+- **`hint`** names the first move of a shortest win, and doesn't make it:
+  `Try a 6. You can win in 3 more moves, at par.`
+
+Warnings and rescues are free, but a win says how many hints you used, if any. Asking again only
+counts once you've made a move or taken one back. Undo and rescue don't give hints back, and
+starting a level sets the count to zero.
+
+The first time that a level starts, the game works out every position that it can reach. That takes
+about a quarter of a second on level 7.
 
 ## What's proved
 These hold for any level and any sequence of rolls and waits. The claims are in src/game.stet, and
@@ -74,7 +88,17 @@ their terms are defined in raft.stet, rim.stet, food.stet and meal.stet.
 - A typed roll is counted exactly when it's fair and the level isn't won yet. A wait is only refused
   once the level is won, and a level only if there's no such level.
 - Any move that's counted can be taken back, and undo restores the whole game as it was before that
-  move. A command that's refused, or that only asks, changes nothing.
+  move. A command that's refused changes nothing, and nor does a lone letter, look, levels or help.
+
+**Hints and rescue** (src/session.stet and src/hint.stet)
+- A hint changes nothing but the count of hints, and whether this one has been counted. It adds one,
+  unless it names no move, or no move has been made or taken back since the last. Starting a level
+  sets the count to zero, and nothing else changes it.
+- The move that's chosen for a hint is a wait or a fair roll.
+- A rescue does what some number of undos would. It stops at a position that isn't marked as lost,
+  just before one that is. Marking the right ones is only tested.
+- Rescue only acts in a position that's marked as lost, and hint only names a move in one that
+  isn't. Both are refused once the level is won.
 
 The proofs stop at the game's own values. They take a level after its picture has been read, and a
 command after its line has. They take the spots' numbers as the code gives them, and "three" from
@@ -89,6 +113,12 @@ the constant `min_bubbles`. They say nothing about the text that's printed.
   and that `min_bubbles` is three.
 - That each command that the game suggests works.
 - That each level can be won, and in no fewer moves than its par. A solver tries every move.
+- That a position is marked as lost exactly when it can't be won, so that rescue finds the last one
+  that can, and that a hint starts a shortest win, gives its length and breaks ties by letter and
+  spot. The tests check all 46,964 positions of the seven levels, each with one set of letters.
+- The words of warnings, rescues and hints. In random play, a rescue has to match that many undos,
+  and typing the hints has to win in just the moves that were promised.
+- That no level takes a second to start, and that 1,000 commands on level 7 take under ten.
 - Reading a level's picture, which sets each arrow's direction and the order in which food drifts.
 - Reading what's typed, the choice of level, and color.
 

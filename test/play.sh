@@ -35,7 +35,7 @@ for level in 1 2 3 4 5 6 7; do
   grep -q '^Try .*, at par\.$' out
 done
 
-# A level is only surveyed once, however often it's started, so 1,000 commands take under ten seconds.
+# A level is surveyed once, however often it's started, so 1,000 commands take under ten seconds.
 for again in 'restart' 'level 3\nlevel 7'; do
   {
     echo level 7
