@@ -1,7 +1,11 @@
 # Notes
 
 ## Open questions about the spec
-There are none.
+- Should `hint b` name B's best roll when that can still win, but another move wins sooner? The
+  ticket asks for "the roll of bubble B that leads to the soonest win", but rule 9 says of hints that
+  "No play is shorter", and the ticket doesn't lift it. So rule 9 is kept, and the answer there is
+  "There's no hint for B. Try hint by itself." To name the slower roll, rule 9's last sentence would
+  have to cover plain hints only.
 
 ## Rules that must always hold
 1. My raft is always in one piece, even while a bubble is rolling.
@@ -15,7 +19,8 @@ There are none.
    it could.
 9. If I follow the hints, none is refused, and I win in just the number of moves promised. No play
    is shorter.
-10. A hint changes nothing but my count of hints.
+10. A hint, plain or for a bubble, changes nothing but my count of hints.
+11. A hint for a bubble never names another bubble, or wait.
 
 ## Other rules that a player would notice
 - One move takes one bubble as far along the rim as the player likes.
@@ -44,9 +49,12 @@ There are none.
   allowed and counted, and so is play after it.
 - Among equally good moves, a hint takes the first letter in the alphabet, and then its lowest spot.
   It names wait only if no roll is as good. In a lost position, it only repeats the warning.
-- A hint counts if it names a move, and asking again only counts once a move has been made or taken
-  back. Undo and rescue give no hints back, and starting a level sets the count to zero. A win shows
-  the count if it's above zero. Warnings and rescues are free.
+- `hint b` names the lowest spot at which a roll of B starts a shortest win. There's no hint for B if
+  it can't move, if all its rolls lose, or if another bubble or a wait wins sooner. Three answers
+  come first, in this order: the level is won, there's no such bubble, and the position is lost.
+- A hint counts if it names a move, and asking again, for any bubble or none, only counts once a move
+  has been made or taken back. Undo and rescue give no hints back, and starting a level sets the
+  count to zero. A win shows the count if it's above zero. Warnings and rescues are free.
 - Once a level is won, hint and rescue are refused as a move is.
 - Counts have no commas, so a warning says "1200 moves".
 - No reply takes over a second, and 1,000 moves, hints, undos, rescues and restarts on level 7 take
