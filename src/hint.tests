@@ -3,7 +3,7 @@ import ./solver
 import ./view
 
 // atlas.tests shows that the outlooks are true.
-test "in every position of every level, the hint is the first move that brings a win nearer" {
+test "in every position of every level, each hint is the first move that brings a win nearer" {
   set_time_limit(120s)
   start = level(each(1..=levels.size)).start()
   known = Atlas.survey(start)
@@ -22,6 +22,14 @@ test "in every position of every level, the hint is the first move that brings a
 
     expect suggest(known, game).map(given => (given.moves_to_win, line_for(game, given.move)))
       == wins.min()
+
+    // A bubble's hint is its own soonest win, unless some other play is shorter.
+    for index, bubble in game.raft.bubbles {
+      own = wins.filter(((_, line)) => line.starts_with("{bubble.name} ")).min()
+      expect suggest_roll(known, game, index)
+          .map(given => (given.moves_to_win, line_for(game, given.move)))
+        == if own?.0 == wins.min()?.0 { own } else { none }
+    }
   })
 }
 
