@@ -4,7 +4,7 @@ pub type Command =
   | roll(bubble: Char, spot: Int)
   | ask(bubble: Char)
   | wait
-  | hint
+  | hint(bubble: Char?)
   | undo
   | rescue
   | restart
@@ -21,7 +21,8 @@ pub fn parse(line: Str) -> Command? {
   match typed.words().list() {
     [] | ["LOOK"] => :look
     ["WAIT"] => :wait
-    ["HINT"] => :hint
+    ["HINT"] => :hint(none)
+    ["HINT", bubble] => :hint(try letter(bubble))
     ["UNDO"] => :undo
     ["RESCUE"] => :rescue
     ["RESTART"] => :restart

@@ -4,10 +4,16 @@ test "a roll can be typed in several ways" {
 
 test "words are commands, and a lone letter asks about a bubble" {
   expect parse("Wait") == :wait
-  expect parse("hInT") == :hint and parse("Rescue") == :rescue
+  expect parse("hInT") == :hint(none) and parse("Rescue") == :rescue
   expect parse("level 3") == :level(3)
   expect parse("w") == :ask('W')
   expect parse("") == :look
+}
+
+test "a hint can take one letter, and nothing else" {
+  expect parse(each("hint b", "HINT B", " Hint \t B ")) == :hint('B')
+  expect parse(each("hint 3", "hint ab", "hint a 6", "hint a6", "hint a b", "hintb", "hint é"))
+    is none
 }
 
 test "anything else isn't understood" {

@@ -3,7 +3,7 @@ import ./atlas { Atlas }
 import ./command { Command }
 import ./game { Game, Move, Refusal, is_fair_move }
 import ./hex { Cell }
-import ./hint { suggest }
+import ./hint { Hint, suggest, suggest_roll }
 import ./levels { LevelNumber, level, levels }
 import ./raft { Bubble, min_bubbles }
 import ./view
@@ -24,6 +24,7 @@ const help = """
     a        say where A can go, or why it can't
     wait     let the food drift for one move
     hint     name the first move of a shortest win. Hints are counted.
+    hint b   name a roll of bubble B that starts a shortest win, if it has one
     undo     take back a move
     rescue   take back moves until the level can be won again
     restart  start this level again
@@ -87,7 +88,8 @@ fn Session.obey(edit self, typed: Command) -> Text? {
         and @past.size < old @past.size
         and identical(@past + [@game], (old @past)[..@past.size + 1])
       :restart | :next | :level(_) => @past.is_empty()
-      :hint => identical(self, Session { ..old self, hints_used: @hints_used, has_hint: @has_hint })
+      :hint(_) =>
+        identical(self, Session { ..old self, hints_used: @hints_used, has_hint: @has_hint })
       :ask(_) | :levels | :look | :help | :quit => identical(self, old self)
     }
   }
@@ -100,7 +102,7 @@ fn Session.obey(edit self, typed: Command) -> Text? {
   // A hint counts once until the game changes, and only starting a level lowers the count.
   claim if succeeds {
     match typed {
-      :hint => @has_hint and @hints_used == old @hints_used + if old @has_hint { 0 } else { 1 }
+      :hint(_) => @has_hint and @hints_used == old @hints_used + if old @has_hint { 0 } else { 1 }
       :roll(_, _) | :wait | :undo | :rescue => not @has_hint and @hints_used == old @hints_used
       :restart | :next | :level(_) => not @has_hint and @hints_used == 0
       :ask(_) | :levels | :look | :help | :quit => true  // These change nothing.
@@ -116,7 +118,12 @@ fn Session.obey(edit self, typed: Command) -> Text? {
         and view.spots(before).get(spot - 1) is some(to)
         and is_fair_move(before.sea, before.raft.bubbles, index, to))
     :wait => succeeds == not before.food.is_empty()
-    :hint => succeeds == (not before.food.is_empty() and not (old self).is_lost(before))
+    :hint(none) => succeeds == (not before.food.is_empty() and not (old self).is_lost(before))
+    :hint(some(name)) => succeeds
+      == (not before.food.is_empty()
+        and before.raft.bubbles.find_where(bubble => bubble.name == name) is some(index)
+        and not (old self).is_lost(before)
+        and suggest_roll((old @atlases)[old @number], before, index) is not none)
     :undo => succeeds == (before.moves > 0)
     :rescue => succeeds == (not before.food.is_empty() and (old self).is_lost(before))
     :next => succeeds == (old @number < levels.size)
@@ -129,7 +136,7 @@ fn Session.obey(edit self, typed: Command) -> Text? {
     :roll(name, spot) => @roll(name, spot)
     :ask(name) => @describe(name)
     :wait => @wait()
-    :hint => @hint()
+    :hint(name) => @hint(name)
     :undo => @undo()
     :rescue => @rescue()
     :restart => @go_to(@number)
@@ -167,10 +174,16 @@ fn Session.wait(edit self) -> Text {
   @report("The snail waits.", meals)
 }
 
-fn Session.hint(edit self) -> Text {
+fn Session.hint(edit self, chosen: Char?) -> Text {
+  // A hint for a bubble never names another bubble, or wait.
+  claim before advice(game, move) {
+    if chosen is some(name) {
+      move is :roll(index, _) and game.raft.bubbles[index].name == name
+    }
+  }
+
   @refuse_if_won()
-  if @is_lost(@game) { fail Complaint { message: @warning() } }
-  best = suggest(@atlases[@number], @game) else panic("the atlas has every position of its level")
+  best = if chosen is some(name) { @best_roll(name) } else { @best_move() }
   if not @has_hint { @hints_used += 1 }
   @has_hint = true
 
@@ -178,6 +191,18 @@ fn Session.hint(edit self) -> Text {
   score = if extra == 0 { "at par" } else { "{extra} over par" }
   moves = counted(best.moves_to_win, "more move")
   "Try {advice(@game, best.move)}. You can win in {moves}, {score}."
+}
+
+fn Session.best_move(self) -> Hint {
+  @refuse_if_lost()
+  suggest(@atlases[@number], @game) else panic("the atlas has every position of its level")
+}
+
+fn Session.best_roll(self, name: Char) -> Hint {
+  index = @find_bubble(name)
+  @refuse_if_lost()
+  suggest_roll(@atlases[@number], @game, index)
+    else fail Complaint { message: "There's no hint for {name}. Try hint by itself." }
 }
 
 // Gives a move as it would be typed.
@@ -273,6 +298,10 @@ fn Session.refuse_if_won(self) {
       message: "The snail has eaten all the food here. Try {onward}, undo or restart.",
     }
   }
+}
+
+fn Session.refuse_if_lost(self) {
+  if @is_lost(@game) { fail Complaint { message: @warning() } }
 }
 
 fn reason(refusal: Refusal, spots: [Cell]) -> Text {

@@ -57,7 +57,7 @@ test "waiting counts as a move, and nothing moves once the food is gone" {
   reply = session.answer("wait") else panic("it quit")
   expect reply.contains("The snail eats, and blows bubble D.")
   expect reply.contains("The snail is fed, in 4 moves. That's 1 over par.")
-  expect first_line(session.answer(each("wait", "a 1", "a", "hint", "rescue")))
+  expect first_line(session.answer(each("wait", "a 1", "a", "hint", "hint a", "hint q", "rescue")))
     .starts_with("The snail has eaten all")
   expect session.game.moves == 4
 }
@@ -71,7 +71,7 @@ fn won(number: LevelNumber) -> Session {
 
 test "once the last level is won, the player isn't sent on to the next" {
   var session = won(levels.size)
-  expect session.answer(each("wait", "a 1", "a", "hint", "rescue"))
+  expect session.answer(each("wait", "a 1", "a", "hint", "hint a", "hint q", "rescue"))
     == "The snail has eaten all the food here. Try levels, undo or restart."
 }
 
@@ -214,7 +214,8 @@ test "every reply shows the game, and undo retraces it, in random play of a rand
 test "help explains every command" {
   var session = Session(1, has_color: false)
   reply = session.answer("help") else panic("it quit")
-  word = each("wait", "hint", "undo", "rescue", "restart", "next", "levels", "look", "quit")
+  word =
+    each("wait", "hint", "hint b", "undo", "rescue", "restart", "next", "levels", "look", "quit")
   expect reply.contains("\n  {word} ")
 }
 
@@ -278,6 +279,76 @@ test "a hint names a roll, a pop or a wait, and compares the win with par" {
   expect session.say(lines) == reply
 }
 
+test "a hint for a bubble names its roll, and is worded like any hint" {
+  (lines, reply) = each(
+    ("hint b", "Try b 6. You can win in 3 more moves, at par."),
+    ("hint b,HINT A", "Try a 6. You can win in 3 more moves, at par."),
+    ("hint b,hint", "Try a 6. You can win in 3 more moves, at par."),
+    ("a 6,hint b", "Try b 6. You can win in 2 more moves, at par."),
+    ("a 6,b 6,c 6,undo,hint c", "Try c 6. You can win in 1 more move, at par."),
+    ("level 2,hint d", "Try d 4. You can win in 9 more moves, at par."),
+    ("level 2,hint b", "Try b 6. You can win in 9 more moves, at par."),
+    ("level 2,a 4,a 5,hint d", "Try d 6. You can win in 8 more moves, 1 over par."),
+    ("level 2,a 4,a 5,hint b", "Try b 6. You can win in 8 more moves, 1 over par."),
+    ("level 5,a 3,hint b", "Try b 1, and let it pop. You can win in 12 more moves, at par."),
+    ("level 5,a 3,hint f", "Try f 2. You can win in 12 more moves, at par."),
+    ("level 5,a 3,b 1,f 2,hint d", "Try d 3. You can win in 10 more moves, at par."),
+    (
+      "level 5,a 3,b 1,f 2,hint c",
+      "Try c 2, and let it pop. You can win in 10 more moves, at par.",
+    ),
+    ("level 7,hint c", "Try c 2. You can win in 22 more moves, at par."),
+    ("level 7,wait,rescue,hint b", "Try b 2. You can win in 22 more moves, at par."),
+  )
+
+  var session = Session(1, has_color: false)
+  expect session.say(lines) == reply
+}
+
+test "a hint for a bubble that's refused gets the first answer that fits, and changes nothing" {
+  (lines, line, reply) = each(
+    ("a 6,b 6,c 6", "hint a", "The snail has eaten all the food here. Try next, undo or restart."),
+    ("a 6,b 6,c 6", "hint q", "The snail has eaten all the food here. Try next, undo or restart."),
+    ("level 2", "hint q", "There's no bubble Q."),
+    ("a 6", "hint d", "There's no bubble D."),
+    ("level 5", "hint f", "There's no bubble F."),
+    ("level 5,a 3,b 1", "hint b", "There's no bubble B."),
+    ("level 7,wait", "hint q", "There's no bubble Q."),
+    (
+      "level 7,wait",
+      "hint a",
+      "This level can't be won from here. Type rescue to take back 1 move.",
+    ),
+    ("a 6", "hint c", "There's no hint for C. Try hint by itself."),
+    ("a 6,b 6", "hint a", "There's no hint for A. Try hint by itself."),
+    ("level 2", "hint c", "There's no hint for C. Try hint by itself."),
+    ("level 5,a 3", "hint a", "There's no hint for A. Try hint by itself."),
+  )
+
+  var session = Session(1, has_color: false)
+  _ = session.say(lines)
+  before = copy session
+  expect session.say(line) == reply
+  expect session == before
+}
+
+test "a bubble gets no hint if it can win, but another play is shorter" {
+  var session = Session(1, has_color: false)
+  expect session.say("a 6,hint") == "Try b 6. You can win in 2 more moves, at par."
+  expect session.say("hint a") == "There's no hint for A. Try hint by itself."
+  expect session.say("a 3,hint").ends_with(" over par.")
+}
+
+test "no bubble gets a hint if only waiting is best" {
+  var session = Session(6, has_color: false)
+  _ = session.say("a 4,a 1,a 6,b 4,c 4")
+  for name in session.game.raft.bubbles.map(bubble => bubble.name) {
+    expect session.say("hint {name}") == "There's no hint for {name}. Try hint by itself."
+  }
+
+  expect session.say("hint").starts_with("Try wait.")
+}
+
 test "a win shows how many different hints were given since the level started" {
   (lines, count) = each(
     ("HINT,look,a 1,undo,rescue,hint,a 6,hint,b 6,hint,c 6", "Hints used: 3\n"),
@@ -285,6 +356,10 @@ test "a win shows how many different hints were given since the level started" {
     ("hint,wait,undo,hint,a 6,b 6,c 6", "Hints used: 2\n"),
     ("hint,a,help,levels,level 8,jump,hint,a 6,b 6,c 6,hint,look", "Hints used: 1\n"),
     ("a 6,b 6,c 6,undo,hint,c 6", "Hints used: 1\n"),
+    ("hint b,HINT A,hint,Hint  B,a 6,hint b,b 6,hint a,c 6", "Hints used: 2\n"),
+    ("a 6,hint c,hint d,b 6,hint a,c 6", ""),
+    ("a 6,hint c,hint d,b 6,hint a,c 6,undo,hint c,undo,hint b,b 6,c 6", "Hints used: 2\n"),
+    ("a 6,hint c,hint b,hint c,hint,b 6,c 6", "Hints used: 1\n"),
     ("hint,restart,hint,a 6,b 6,c 6", "Hints used: 1\n"),
     ("hint,a 3,hint,undo,hint,a 6,b 6,c 6,restart,a 6,b 6,c 6", ""),
     ("hint,next,hint,level 1,a 6,b 6,c 6", ""),
