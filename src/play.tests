@@ -152,12 +152,30 @@ fn Player.rescue(edit self) {
   self = by_undos
 }
 
+fn Player.spots_that_win_in(self, moves: Int, index: Size) -> List<Int> {
+  model.destinations(@game, index).filter_map(to => {
+    var next = copy @game
+    _ = next.roll(index, to) catch _ { panic("the model allows it") }
+    if (try @atlas).outlook(next) == :win_in(moves - 1) { @number_of(to) } else { none }
+  })
+}
+
 // Returns the line that the hint says to type, and the number of moves that it promises.
-fn Player.hint(edit self) -> (Text, Int)? {
+fn Player.hint(edit self, chosen: Size? = none) -> (Text, Int)? {
   outlook = (try @atlas).outlook(@game)
-  reply = @say("hint")
+  letter = if chosen is some(index) { "{@game.raft.bubbles[index].name}" } else { "" }
+  reply = @say("hint {letter}")
   @expect_same()
   if outlook is some(:win_in(moves)) and moves > 0 {
+    if chosen is some(index) {
+      spot = @spots_that_win_in(moves, index).min() else {
+        expect reply == "There's no hint for {letter}. Try hint by itself."
+        return none
+      }
+
+      expect reply.replace(",", ".").starts_with("Try {letter.lower_ascii()} {spot}.")
+    }
+
     extra = @past.size + moves - level(@number).par
     score = if extra > 0 { "{extra} over par" } else { "at par" }
     (advice, promise) = reply.cut('.')
@@ -170,11 +188,12 @@ fn Player.hint(edit self) -> (Text, Int)? {
   none
 }
 
-// Each hinted move is counted, and the last of those that were promised wins.
-fn Player.follow_hints(edit self) {
+// Each hinted move is counted, and the last of those that were promised wins. The player asks
+// about a bubble first, and takes a plain hint if there's none for it.
+fn Player.follow_hints(edit self, edit rng: random.Rng) {
   (_, promised) = @hint() else return
   finish = @past.size + promised
-  while @hint() is some((advice, moves)) {
+  while (@hint(rng.below(@game.raft.bubbles.size)) else @hint()) is some((advice, moves)) {
     expect @past.size + moves == finish
     if advice == "wait" {
       @wait()
@@ -209,7 +228,7 @@ pub fn play_at_random(take session: Session, number: Int, take game: Game, edit 
   player.read_scene(player.say("look"))
   for _ in 0..30 {
     index = rng.below(player.game.raft.bubbles.size)
-    match rng.below(46) {
+    match rng.below(50) {
       0..=15 => if rng.choice(model.destinations(player.game, index)) is some(to) {
         player.roll(index, to)
       }
@@ -227,6 +246,7 @@ pub fn play_at_random(take session: Session, number: Int, take game: Game, edit 
       38 => player.begin("restart", player.number)
       39..=40 => player.rescue()
       41..=44 => _ = player.hint()
+      45..=48 => _ = player.hint(index)
       else => if player.number < levels.size {
         player.begin("next", player.number + 1)
       } else {
@@ -235,6 +255,6 @@ pub fn play_at_random(take session: Session, number: Int, take game: Game, edit 
     }
   }
 
-  player.follow_hints()
+  player.follow_hints(edit rng)
   for _ in 0..=player.past.size { player.undo() }
 }

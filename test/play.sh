@@ -44,3 +44,7 @@ for again in 'restart' 'level 3\nlevel 7'; do
   test "$(grep -cxF '2 moves are taken back.' out)" = 125
   test "$(grep -cxF 'Try a 2. You can win in 22 more moves, at par.' out)" = 125
 done
+
+# So do 1,000 hints for a bubble.
+{ echo level 7; yes 'hint c' | head -1000; } | (ulimit -t 10; exec "$PROGRAM") > out
+test "$(grep -cxF 'Try c 2. You can win in 22 more moves, at par.' out)" = 1000
