@@ -45,10 +45,13 @@ along a rock, but can't squeeze between two bubbles. A terminal that can show co
 - **`rescue`** takes back just enough moves that the level can be won again.
 - **`hint`** names the first move of a shortest win, and doesn't make it:
   `Try a 6. You can win in 3 more moves, at par.`
+- **`hint b`** does the same for the bubble that you choose, and takes the lowest of its best spots:
+  `Try b 6. You can win in 3 more moves, at par.` A hint never sends you a longer way, so if B can't
+  move, or no shortest win starts with it, you get `There's no hint for B. Try hint by itself.`
 
-Warnings and rescues are free, but a win says how many hints you used, if any. Asking again only
-counts once you've made a move or taken one back. Undo and rescue don't give hints back, and
-starting a level sets the count to zero.
+Warnings and rescues are free, but a win says how many hints you used, if any. A hint only counts if
+it names a move. Asking again, for any bubble or none, only counts once you've made a move or taken
+one back. Undo and rescue don't give hints back, and starting a level sets the count to zero.
 
 The first time that a level starts, the game works out every position that it can reach. That takes
 about a quarter of a second on level 7.
@@ -91,10 +94,12 @@ their terms are defined in raft.stet, rim.stet, food.stet and meal.stet.
   move. A command that's refused changes nothing, and nor does a lone letter, look, levels or help.
 
 **Hints and rescue** (src/session.stet and src/hint.stet)
-- A hint changes nothing but the count of hints, and whether this one has been counted. It adds one,
-  unless it names no move, or no move has been made or taken back since the last. Starting a level
-  sets the count to zero, and nothing else changes it.
-- The move that's chosen for a hint is a wait or a fair roll.
+- A hint, plain or for a bubble, changes nothing but the count of hints, and whether this one has
+  been counted. It adds one, unless it names no move, or no move has been made or taken back since
+  the last. Starting a level sets the count to zero, and nothing else changes it.
+- The move that's chosen for a plain hint is a wait or a fair roll.
+- The move that's chosen for a bubble's hint is a fair roll of that bubble, and never a wait. That a
+  bubble gets a hint just when it can start a shortest win is only tested.
 - A rescue does what some number of undos would. It stops at a position that isn't marked as lost,
   just before one that is. Marking the right ones is only tested.
 - Rescue only acts in a position that's marked as lost, and hint only names a move in one that
@@ -115,9 +120,11 @@ the constant `min_bubbles`. They say nothing about the text that's printed.
 - That each level can be won, and in no fewer moves than its par. A solver tries every move.
 - That a position is marked as lost exactly when it can't be won, so that rescue finds the last one
   that can, and that a hint starts a shortest win, gives its length and breaks ties by letter and
-  spot. The tests check all 46,964 positions of the seven levels, each with one set of letters.
-- The words of warnings, rescues and hints. In random play, a rescue has to match that many undos,
-  and typing the hints has to win in just the moves that were promised.
+  spot. The tests check all 46,964 positions of the seven levels, each with one set of letters, and
+  ask for a plain hint and one for each bubble.
+- The words of warnings, rescues and hints, and which answer comes first when a hint is refused. In
+  random play, a rescue has to match that many undos, and typing a mix of plain and bubbles' hints
+  has to win in just the moves that were promised.
 - That no level takes a second to start, and that 1,000 commands on level 7 take under ten.
 - Reading a level's picture, which sets each arrow's direction and the order in which food drifts.
 - Reading what's typed, the choice of level, and color.
