@@ -74,40 +74,45 @@ their terms are defined in raft.stet, rim.stet, food.stet and meal.stet.
 - The moves that the game offers for a bubble are exactly its fair ones, each once.
 - A pop that the bubble could make, but that would sink the snail, is refused as "too few", and no
   other move is. "It would come apart" and "no room to roll" are also given exactly when they're true.
-- The weed is only blamed where the bubble would first touch it, on a shortest way to the spot.
-  "No way there" is only said if there'd be none even with the weed blunt.
+- "The weed would pop it on the way" names the first cell that touches weed, on a shortest way to the
+  spot. "No way there" is only said if there'd be none even if weed didn't pop bubbles.
 - A refused roll changes nothing, and any other roll or wait counts as one move.
-- A roll, a wait or the search for a bubble's moves always ends, and can't crash, short of running
-  out of memory or counting 2^56 moves.
+- Working out a roll, a wait or a bubble's moves always ends, and can't crash, short of running out
+  of memory or counting 2^56 moves. For the rest of the program, such as drawing the sea, starting a
+  level and giving a hint, that's only tested.
 
 **Food**
 - In each move, each piece in turn drifts one cell ahead if that's empty water clear of weed, and
   otherwise turns around. No two pieces share a cell.
 - The snail eats all that touches the raft, before the drift and again after it. Each new bubble
-  stands where a piece of food was, which touched the raft, and has the letter kept for that piece.
-  The rest of the food is just as it drifted.
+  stands where the food was eaten. The rest of the food stays where it drifted.
 
 **Commands and undo** (src/session.stet)
 - A typed roll is counted exactly when it's fair and the level isn't won yet. A wait is only refused
-  once the level is won, and a level only if there's no such level.
-- Any move that's counted can be taken back, and undo restores the whole game as it was before that
-  move. A command that's refused changes nothing, and nor does a lone letter, look, levels or help.
+  once the level is won. Choosing a level is only refused if there's no such level.
+- Any move that's counted can be taken back. Undo puts the raft, the food and the count of moves back
+  as they were before that move.
+- A command that's refused changes nothing, and nor does a lone letter, look, levels or help.
 
 **Hints and rescue** (src/session.stet and src/hint.stet)
-- A hint, plain or for a bubble, changes nothing but the count of hints, and whether this one has
-  been counted. It adds one, unless it names no move, or no move has been made or taken back since
-  the last. Starting a level sets the count to zero, and nothing else changes it.
-- The move that's chosen for a plain hint is a wait or a fair roll.
-- The move that's chosen for a bubble's hint is a fair roll of that bubble, and never a wait. That a
-  bubble gets a hint just when it can start a shortest win is only tested.
+
+The game marks each position as lost, or as so many moves from a win. It's only tested that the
+marks are right, that a hint starts a shortest win, and that every bubble that can start one gets a
+hint. These are proved:
+- The move that's chosen for a plain hint is a wait or a fair roll. For a bubble's hint, it's a fair
+  roll of that bubble.
+- Asking for a hint changes nothing but the counting of hints. One that names a move adds one, and
+  asking again adds no more until a move is made or taken back. Starting a level sets the count to
+  zero, and nothing else changes it.
 - A rescue does what some number of undos would. It stops at a position that isn't marked as lost,
-  just before one that is. Marking the right ones is only tested.
+  just before one that is.
 - Rescue only acts in a position that's marked as lost, and hint only names a move in one that
   isn't. Both are refused once the level is won.
 
-The proofs stop at the game's own values. They take a level after its picture has been read, and a
-command after its line has. They take the spots' numbers as the code gives them, and "three" from
-the constant `min_bubbles`. They say nothing about the text that's printed.
+**What all the proofs leave out.** They don't cover reading a level's picture or a typed line,
+numbering the spots, or anything that's printed, such as the list of moves, the words of a refusal,
+or the letter and number in a hint. "Three" above is the constant `min_bubbles`, whose value is only
+tested.
 
 ## What's only tested
 - That the proved rules are the right ones. A model swings real discs about each other, and sails
