@@ -1,11 +1,7 @@
 # Notes
 
 ## Open questions about the spec
-- Should `hint b` name B's best roll when that can still win, but another move wins sooner? The
-  ticket asks for "the roll of bubble B that leads to the soonest win", but rule 9 says of hints that
-  "No play is shorter", and the ticket doesn't lift it. So rule 9 is kept, and the answer there is
-  "There's no hint for B. Try hint by itself." For an example, type `a 6` and then `hint a` on
-  level 1. To name the slower roll, rule 9's last sentence would have to cover plain hints only.
+None.
 
 ## Rules that must always hold
 1. My raft is always in one piece, even while a bubble is rolling.
