@@ -37,18 +37,23 @@ const help = """
 // Why a line did nothing.
 type Complaint { message: Text }
 
-pub type Session {
+// One try at a level, with all that the player has done in it.
+type Attempt {
   number: LevelNumber,
   game: Game,
   past: List<Game> = [],  // This has the game as it was before each move.
   hints_used: Size = 0,
   has_hint: Bool = false,  // A hint has been counted since the last move was made or taken back.
-  atlases: Map<LevelNumber, Atlas>,  // These are slow to make, so each level's is kept.
-  has_color: Bool,
 }
   // Every move that's counted can be taken back, and that lowers the count by one.
   claim @game.moves == @past.size and every moves, game in @past { game.moves == moves }
-  claim @atlases.has(@number)
+
+pub type Session {
+  current: Attempt,
+  atlases: Map<LevelNumber, Atlas>,  // These are slow to make, so each level's is kept.
+  has_color: Bool,
+}
+  claim @atlases.has(@current.number)
 
 pub fn Session.new(number: LevelNumber, has_color: Bool) -> Session {
   begin(number, Map(), has_color)
@@ -57,7 +62,7 @@ pub fn Session.new(number: LevelNumber, has_color: Bool) -> Session {
 fn begin(number: LevelNumber, take atlases: Map<LevelNumber, Atlas>, has_color: Bool) -> Session {
   game = level(number).start()
   if not atlases.has(number) { atlases[number] = Atlas.survey(game) }
-  Session { number, game, atlases, has_color }
+  Session { current: Attempt { number, game }, atlases, has_color }
 }
 
 pub fn Session.greeting(self) -> Text {
@@ -75,6 +80,8 @@ pub fn Session.answer(edit self, line: Str) -> Text? {
 }
 
 fn Session.obey(edit self, typed: Command) -> Text? {
+  spec was = old @current
+
   // A line that's refused changes nothing.
   claim if fails { identical(self, old self) }
 
@@ -82,35 +89,43 @@ fn Session.obey(edit self, typed: Command) -> Text? {
   // does what some number of undos would.
   claim if succeeds {
     match typed {
-      :roll(_, _) | :wait => @number == old @number and identical(@past, old @past + [old @game])
-      :undo => @number == old @number and identical(@past + [@game], old @past)
-      :rescue => @number == old @number
-        and @past.size < old @past.size
-        and identical(@past + [@game], (old @past)[..@past.size + 1])
-      :restart | :next | :level(_) => @past.is_empty()
-      :hint(_) =>
-        identical(self, Session { ..old self, hints_used: @hints_used, has_hint: @has_hint })
+      :roll(_, _) | :wait =>
+        @current.number == was.number and identical(@current.past, was.past + [was.game])
+      :undo =>
+        @current.number == was.number and identical(@current.past + [@current.game], was.past)
+      :rescue => @current.number == was.number
+        and @current.past.size < was.past.size
+        and identical(@current.past + [@current.game], was.past[..@current.past.size + 1])
+      :restart | :next | :level(_) => @current.past.is_empty()
+      :hint(_) => identical(self, Session { ..old self, current: @current })
+        and identical(@current, Attempt {
+          ..was,
+          hints_used: @current.hints_used,
+          has_hint: @current.has_hint,
+        })
       :ask(_) | :levels | :look | :help | :quit => identical(self, old self)
     }
   }
 
   // A rescue stops just before a move that lost the game.
   claim if succeeds and typed is :rescue {
-    not @is_lost(@game) and @is_lost((old @past + [old @game])[@past.size + 1])
+    not @is_lost(@current.game) and @is_lost((was.past + [was.game])[@current.past.size + 1])
   }
 
   // A hint counts once until the game changes, and only starting a level lowers the count.
   claim if succeeds {
     match typed {
-      :hint(_) => @has_hint and @hints_used == old @hints_used + if old @has_hint { 0 } else { 1 }
-      :roll(_, _) | :wait | :undo | :rescue => not @has_hint and @hints_used == old @hints_used
-      :restart | :next | :level(_) => not @has_hint and @hints_used == 0
+      :hint(_) => @current.has_hint
+        and @current.hints_used == was.hints_used + if was.has_hint { 0 } else { 1 }
+      :roll(_, _) | :wait | :undo | :rescue =>
+        not @current.has_hint and @current.hints_used == was.hints_used
+      :restart | :next | :level(_) => not @current.has_hint and @current.hints_used == 0
       :ask(_) | :levels | :look | :help | :quit => true  // These change nothing.
     }
   }
 
   // A line is refused exactly when it can't be done, so an unfair roll is never counted.
-  spec before = old @game
+  spec before = was.game
   claim match typed {
     :roll(name, spot) => succeeds
       == (not before.food.is_empty()
@@ -123,10 +138,10 @@ fn Session.obey(edit self, typed: Command) -> Text? {
       == (not before.food.is_empty()
         and before.raft.bubbles.find_where(bubble => bubble.name == name) is some(index)
         and not (old self).is_lost(before)
-        and suggest_roll((old @atlases)[old @number], before, index) is not none)
+        and suggest_roll((old @atlases)[was.number], before, index) is not none)
     :undo => succeeds == (before.moves > 0)
     :rescue => succeeds == (not before.food.is_empty() and (old self).is_lost(before))
-    :next => succeeds == (old @number < levels.size)
+    :next => succeeds == (was.number < levels.size)
     :level(number) => succeeds == (1 <= number <= levels.size)
     :ask(_) => true  // It changes nothing either way.
     :restart | :levels | :look | :help | :quit => succeeds
@@ -134,12 +149,12 @@ fn Session.obey(edit self, typed: Command) -> Text? {
 
   match typed {
     :roll(name, spot) => @roll(name, spot)
-    :ask(name) => @describe(name)
+    :ask(name) => @current.describe(name)
     :wait => @wait()
     :hint(name) => @hint(name)
     :undo => @undo()
     :rescue => @rescue()
-    :restart => @go_to(@number)
+    :restart => @go_to(@current.number)
     :next => @go_on()
     :level(number) => @go_to(number)
     :levels => level_list()
@@ -150,27 +165,27 @@ fn Session.obey(edit self, typed: Command) -> Text? {
 }
 
 fn Session.roll(edit self, name: Char, spot: Int) -> Text {
-  @refuse_if_won()
-  index = @find_bubble(name)
-  spots = view.spots(@game)
+  @current.refuse_if_won()
+  index = @current.find_bubble(name)
+  spots = view.spots(@current.game)
   to = spots.get(spot - 1) else fail Complaint { message: "There's no spot {spot} on the rim." }
-  before = copy @game
-  roll = @game.roll(index, to) catch refusal {
+  before = copy @current.game
+  roll = @current.game.roll(index, to) catch refusal {
     fail Complaint { message: "{name} can't go to {spot}: {reason(refusal, spots)}." }
   }
 
-  @past.push(before)
-  @has_hint = false
+  @current.past.push(before)
+  @current.has_hint = false
   steps = (roll.route.cells.size - 1).with_noun("cell", "cells")
   ending = if roll.is_popped { ", touches the weed and pops!" } else { "." }
   @report("{name} rolls {steps}{ending}", roll.meals)
 }
 
 fn Session.wait(edit self) -> Text {
-  @refuse_if_won()
-  @past.push(@game)
-  @has_hint = false
-  meals = @game.wait()
+  @current.refuse_if_won()
+  @current.past.push(@current.game)
+  @current.has_hint = false
+  meals = @current.game.wait()
   @report("The snail waits.", meals)
 }
 
@@ -182,26 +197,27 @@ fn Session.hint(edit self, chosen: Char?) -> Text {
     }
   }
 
-  @refuse_if_won()
+  @current.refuse_if_won()
   best = if chosen is some(name) { @best_roll(name) } else { @best_move() }
-  if not @has_hint { @hints_used += 1 }
-  @has_hint = true
+  if not @current.has_hint { @current.hints_used += 1 }
+  @current.has_hint = true
 
-  extra = @game.moves + best.moves_to_win - level(@number).par
+  extra = @current.game.moves + best.moves_to_win - level(@current.number).par
   score = if extra == 0 { "at par" } else { "{extra} over par" }
   moves = counted(best.moves_to_win, "more move")
-  "Try {advice(@game, best.move)}. You can win in {moves}, {score}."
+  "Try {advice(@current.game, best.move)}. You can win in {moves}, {score}."
 }
 
 fn Session.best_move(self) -> Hint {
   @refuse_if_lost()
-  suggest(@atlases[@number], @game) else panic("the atlas has every position of its level")
+  suggest(@atlases[@current.number], @current.game)
+    else panic("the atlas has every position of its level")
 }
 
 fn Session.best_roll(self, name: Char) -> Hint {
-  index = @find_bubble(name)
+  index = @current.find_bubble(name)
   @refuse_if_lost()
-  suggest_roll(@atlases[@number], @game, index)
+  suggest_roll(@atlases[@current.number], @current.game, index)
     else fail Complaint { message: "There's no hint for {name}. Try hint by itself." }
 }
 
@@ -213,34 +229,34 @@ fn advice(game: Game, move: Move) -> Text {
 }
 
 fn Session.undo(edit self) -> Text {
-  if @past.is_empty() { fail Complaint { message: "There's no move to take back." } }
+  if @current.past.is_empty() { fail Complaint { message: "There's no move to take back." } }
   @take_back(1)
 }
 
 fn Session.rescue(edit self) -> Text {
-  @refuse_if_won()
-  if not @is_lost(@game) { fail Complaint { message: "This level can still be won." } }
+  @current.refuse_if_won()
+  if not @is_lost(@current.game) { fail Complaint { message: "This level can still be won." } }
   @take_back(@undos_to_rescue())
 }
 
 fn Session.take_back(edit self, moves: Size) -> Text {
-  require 1 <= moves <= @past.size
+  require 1 <= moves <= @current.past.size
 
-  kept = @past.size - moves
-  @game = @past[kept]
-  @past.truncate(kept)
-  @has_hint = false
+  kept = @current.past.size - moves
+  @current.game = @current.past[kept]
+  @current.past.truncate(kept)
+  @current.has_hint = false
   subject = if moves == 1 { "The move is" } else { "{moves} moves are" }
   "{subject} taken back.\n\n{@scene()}"
 }
 
-fn Session.is_lost(self, game: Game) -> Bool { @atlases[@number].is_lost(game) }
+fn Session.is_lost(self, game: Game) -> Bool { @atlases[@current.number].is_lost(game) }
 
 // No level starts lost, and a lost game stays lost, so a binary search finds where it went wrong.
 fn Session.undos_to_rescue(self) -> Size {
-  require @is_lost(@game)
+  require @is_lost(@current.game)
 
-  @past.size + 1 - @past.partition_point(game => not @is_lost(game))
+  @current.past.size + 1 - @current.past.partition_point(game => not @is_lost(game))
 }
 
 fn Session.warning(self) -> Text {
@@ -254,11 +270,11 @@ fn counted(count: Int, noun: Str) -> Text {
 }
 
 fn Session.go_on(edit self) -> Text {
-  if @is_last_level() {
+  if @current.is_last_level() {
     fail Complaint { message: "This is the last level. Type levels to choose another." }
   }
 
-  @go_to(@number + 1)
+  @go_to(@current.number + 1)
 }
 
 fn Session.go_to(edit self, wanted: Int) -> Text {
@@ -269,7 +285,7 @@ fn Session.go_to(edit self, wanted: Int) -> Text {
   @introduction()
 }
 
-fn Session.is_last_level(self) -> Bool { @number == levels.size }
+fn Attempt.is_last_level(self) -> Bool { @number == levels.size }
 
 fn level_list() -> Text {
   List
@@ -277,7 +293,7 @@ fn level_list() -> Text {
     .join("\n")
 }
 
-fn Session.describe(self, name: Char) -> Text {
+fn Attempt.describe(self, name: Char) -> Text {
   @refuse_if_won()
   routes = @game.routes(@find_bubble(name)) catch Refusal(refusal) {
     return "{name} can't move: {reason(refusal, view.spots(@game))}."
@@ -286,12 +302,12 @@ fn Session.describe(self, name: Char) -> Text {
   "{name} {view.choices(@game, routes)}."
 }
 
-fn Session.find_bubble(self, name: Char) -> Size {
+fn Attempt.find_bubble(self, name: Char) -> Size {
   @game.raft.bubbles.find_where(bubble => bubble.name == name)
     else fail Complaint { message: "There's no bubble {name}." }
 }
 
-fn Session.refuse_if_won(self) {
+fn Attempt.refuse_if_won(self) {
   if @game.is_won() {
     onward = if @is_last_level() { "levels" } else { "next" }
     fail Complaint {
@@ -301,7 +317,7 @@ fn Session.refuse_if_won(self) {
 }
 
 fn Session.refuse_if_lost(self) {
-  if @is_lost(@game) { fail Complaint { message: @warning() } }
+  if @is_lost(@current.game) { fail Complaint { message: @warning() } }
 }
 
 fn reason(refusal: Refusal, spots: [Cell]) -> Text {
@@ -320,19 +336,20 @@ fn Session.report(self, event: Str, meals: [Bubble]) -> Text {
 }
 
 fn Session.introduction(self) -> Text {
-  puzzle = level(@number)
-  "Level {@number} of {levels.size}: {puzzle.name}\n{puzzle.advice}\n\n{@scene()}"
+  puzzle = level(@current.number)
+  "Level {@current.number} of {levels.size}: {puzzle.name}\n{puzzle.advice}\n\n{@scene()}"
 }
 
 fn Session.scene(self) -> Text {
-  counts = "Moves: {@game.moves} (par {level(@number).par})   "
-    + "Bubbles: {@game.raft.bubbles.size} (needs {min_bubbles})   Food left: {@game.food.size}"
-  var last = if @game.is_won() { @verdict() } else { view.free_bubbles(@game) }
-  if @is_lost(@game) { last += "\n{@warning()}" }
-  "{view.draw(@game, @has_color)}\n\n{counts}\n{last}"
+  game = @current.game
+  counts = "Moves: {game.moves} (par {level(@current.number).par})   "
+    + "Bubbles: {game.raft.bubbles.size} (needs {min_bubbles})   Food left: {game.food.size}"
+  var last = if game.is_won() { @current.verdict() } else { view.free_bubbles(game) }
+  if @is_lost(game) { last += "\n{@warning()}" }
+  "{view.draw(game, @has_color)}\n\n{counts}\n{last}"
 }
 
-fn Session.verdict(self) -> Text {
+fn Attempt.verdict(self) -> Text {
   extra = @game.moves - level(@number).par
   score = if extra == 0 { "It can't be done in fewer!" } else { "That's {extra} over par." }
   onward = if @is_last_level() {

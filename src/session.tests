@@ -4,10 +4,13 @@ import ./model
 import ./play
 import ./solver
 
-// The session keeps the first level's atlas, so it gives no help in this sea.
-fn playing(picture: Str) -> Session {
-  game = Game.start(chart.parse(picture)) else panic("not a raft")
-  Session { ..Session(1, has_color: false), game }
+// The session keeps the level's own atlas, so it gives no help in another sea.
+fn with_game(number: LevelNumber, game: Game) -> Session {
+  Session { ..Session(number, has_color: false), current: Attempt { number, game } }
+}
+
+fn playing(picture: Str, number: LevelNumber = 1) -> Session {
+  with_game(number, Game.start(chart.parse(picture)) else panic("not a raft"))
 }
 
 //  1   2   !  \W/  !   .
@@ -45,7 +48,7 @@ test "the fourth bubble can pop, but the third can't" {
 }
 
 test "a bubble that's walled in says so" {
-  expect playing("o o o . . ←").describe('A') == "A can't move: it has no room to roll."
+  expect playing("o o o . . ←").current.describe('A') == "A can't move: it has no room to roll."
 }
 
 test "waiting counts as a move, and nothing moves once the food is gone" {
@@ -59,12 +62,12 @@ test "waiting counts as a move, and nothing moves once the food is gone" {
   expect reply.contains("The snail is fed, in 4 moves. That's 1 over par.")
   expect first_line(session.answer(each("wait", "a 1", "a", "hint", "hint a", "hint q", "rescue")))
     .starts_with("The snail has eaten all")
-  expect session.game.moves == 4
+  expect session.current.game.moves == 4
 }
 
 // The level's sea is swapped for one that's won in a single wait.
 fn won(number: LevelNumber) -> Session {
-  var session = Session { ..Session(number, has_color: false), game: playing("o o o . ←").game }
+  var session = playing("o o o . ←", number)
   _ = session.answer("wait")
   session
 }
@@ -133,7 +136,7 @@ test "a level starts afresh, with nothing to undo" {
   var session = Session(2, has_color: false)
   _ = session.answer("wait")
   expect first_line(session.answer(line)) == heading
-  expect session.game.moves == 0 and session.past.is_empty()
+  expect session.current.game.moves == 0 and session.current.past.is_empty()
 }
 
 test "color stays on, or off, when a level starts afresh" {
@@ -154,12 +157,12 @@ test "typing the solver's moves wins each level in par, on lines that fit in 80 
   set_time_limit(120s)
   var session = Session(each(1..=levels.size), has_color: false)
   var transcript = "{session.greeting()}\n{help}\n"
-  for move in solver.solve(session.game) else panic("it can't be won") {
+  for move in solver.solve(session.current.game) else panic("it can't be won") {
     line = match move {
       :wait => "wait"
       :roll(from, to) => {
-        bubble = session.game.raft.bubbles[solver.bubble_at(session.game, from)]
-        "{bubble.name} {view.spot_number(view.spots(session.game), to)}"
+        bubble = session.current.game.raft.bubbles[solver.bubble_at(session.current.game, from)]
+        "{bubble.name} {view.spot_number(view.spots(session.current.game), to)}"
       }
     }
 
@@ -187,9 +190,9 @@ test "a typed roll is accepted just if the list offered it" (
         and first <= spot <= last
     })
 
-    moves = session.game.moves
+    moves = session.current.game.moves
     _ = session.answer("{Char(letter)} {spot}")
-    expect session.game.moves == if is_offered { moves + 1 } else { moves }
+    expect session.current.game.moves == if is_offered { moves + 1 } else { moves }
   }
 }
 
@@ -208,7 +211,7 @@ test "every reply shows the game, and undo retraces it, in random play of a rand
 ) {
   var rng = random.new(seed)
   game = model.random_game(edit rng)
-  play.play_at_random(Session { ..Session(1, has_color: false), game }, 1, game, edit rng)
+  play.play_at_random(with_game(1, game), 1, game, edit rng)
 }
 
 test "help explains every command" {
@@ -342,7 +345,7 @@ test "a bubble gets no hint if it can win, but another play is shorter" {
 test "no bubble gets a hint if only waiting is best" {
   var session = Session(6, has_color: false)
   _ = session.say("a 4,a 1,a 6,b 4,c 4")
-  for name in session.game.raft.bubbles.map(bubble => bubble.name) {
+  for name in session.current.game.raft.bubbles.map(bubble => bubble.name) {
     expect session.say("hint {name}") == "There's no hint for {name}. Try hint by itself."
   }
 
@@ -373,7 +376,7 @@ test "a win shows how many different hints were given since the level started" {
 test "warnings and rescues are free, and give no hint back" {
   var session = Session(7, has_color: false)
   _ = session.say("hint,wait,hint,rescue")
-  expect session.hints_used == 1
+  expect session.current.hints_used == 1
   _ = session.say("hint")
-  expect session.hints_used == 2
+  expect session.current.hints_used == 2
 }
