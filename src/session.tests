@@ -380,3 +380,57 @@ test "warnings and rescues are free, and give no hint back" {
   _ = session.say("hint")
   expect session.current.hints_used == 2
 }
+
+fn welcome_back(number: Int, scene: Str) -> Text {
+  "You're back in level {number}, where you left off.\n\n{scene}"
+}
+
+test "undo brings back a game that was left, once, and then takes back its moves" {
+  var session = Session(1, has_color: false)
+  start = session.scene()
+  left = session.say("a 6,look")
+  _ = session.say(each("restart", "next", "level 3", "level 1", "next,next"))
+  _ = session.say(each("look", "hint,hint b,level 9,a 99,a 1,a,jump,rescue,help,levels,restart"))
+  expect session.say("undo") == welcome_back(1, left)
+  expect session.say("undo") == "The move is taken back.\n\n{start}"
+  expect session.say(each("undo", "next,undo")) == "There's no move to take back."
+}
+
+test "a lost game comes back with its warning, and can then be rescued" {
+  var session = Session(7, has_color: false)
+  start = session.scene()
+  left = session.say("wait,a 2,look")
+  expect left.ends_with(warning_of("2 moves"))
+  expect session.say("restart,rescue") == "This level can still be won."
+  expect session.say("next,undo") == welcome_back(7, left)
+  expect session.say("level 3,undo") == welcome_back(7, left)
+  expect session.say("rescue") == "2 moves are taken back.\n\n{start}"
+  expect session.say("undo") == "There's no move to take back."
+}
+
+test "a game comes back with its own hints, and with whether asking again would count" {
+  (lines, count) = each(
+    ("hint,a 6,hint,next,next,hint,level 9,a 99,rescue,restart,undo,hint", "Hints used: 2\n"),
+    ("hint,a 6,next,hint,undo,hint", "Hints used: 2\n"),
+    ("a 6,restart,hint,undo", ""),
+  )
+
+  var session = Session(1, has_color: false)
+  expect session.say("{lines},b 6,c 6")
+    .ends_with("It can't be done in fewer!\n{count}Type next to go on, or restart to try again.")
+}
+
+test "a game doesn't come back if it had no move or was won, or after another move" {
+  lines = each(
+    "hint,next",
+    "a 6,undo,restart",
+    "a 6,b 6,c 6,next",
+    "a 6,level 2,wait,undo",
+    "level 2,a 4,restart,a 4,undo",
+    "a 6,next,wait,undo,restart",
+    "a 3,restart,a 6,b 6,c 6,next",
+  )
+
+  var session = Session(1, has_color: false)
+  expect session.say("{lines},undo") == "There's no move to take back."
+}
