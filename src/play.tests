@@ -19,6 +19,17 @@ type Player {
   past: List<(Game, Text)> = [],  // This has the game and its picture before each move.
   changes: Int = 0,               // This counts the moves that were made or taken back.
   hinted_at: Set<Int> = Set(),    // This has the value of `changes` at each hint that named a move.
+  left: Memory? = none,           // This is the unfinished game that was left since the last move.
+}
+
+// What the player knew of a game on leaving it. `scene` is what look printed.
+data Memory {
+  number: Int,
+  game: Game,
+  atlas: Atlas?,
+  scene: Text,
+  past: List<(Game, Text)>,
+  hinted_at: Set<Int>,
 }
 
 fn Player.say(edit self, line: Str) -> Text { @session.answer(line) else panic("it quit") }
@@ -70,6 +81,7 @@ fn Player.expect_refusal(edit self, line: Str, reply: Str) {
 fn Player.expect_move(edit self, line: Str, take next: Game, event: Str, meals: [Bubble]) {
   @past.push((replace(edit @game, next), @picture))
   @changes += 1
+  @left = none
   reply = @say(line)
   eaten = meals.map(bubble => "The snail eats, and blows bubble {bubble.name}.\n").join("")
   expect reply.starts_with("{event}\n{eaten}\n")
@@ -129,7 +141,19 @@ fn Player.wait(edit self) {
   @expect_move("wait", next, "The snail waits.", meals)
 }
 
+fn Player.come_back(edit self, memory: Memory) {
+  @number = memory.number
+  @game = memory.game
+  @atlas = memory.atlas
+  @past = memory.past
+  @hinted_at = memory.hinted_at
+  reply = @say("undo")
+  expect reply == "You're back in level {@number}, where you left off.\n\n{memory.scene}"
+  @read_scene(reply)
+}
+
 fn Player.undo(edit self) {
+  if @left.take() is some(memory) { return @come_back(memory) }
   (game, picture) = @past.pop() else return @expect_refusal("undo", "There's no move to take back.")
   @game = game
   @changes += 1
@@ -212,12 +236,39 @@ fn Player.follow_hints(edit self, edit rng: random.Rng) {
 }
 
 fn Player.begin(edit self, line: Str, number: Int) {
+  if not @past.is_empty() and not @game.food.is_empty() {
+    scene = @say("look")
+    @left = Memory {
+      number: @number,
+      game: @game,
+      atlas: @atlas,
+      scene,
+      past: @past,
+      hinted_at: @hinted_at,
+    }
+  }
+
   if @atlas is none or number != @number { @atlas = Atlas.survey(level(number).start()) }
   @number = number
   @game = level(number).start()
   @past.clear()
   @hinted_at.clear()
   @read_scene(@say(line))
+}
+
+// Leaves the game by mistake, looks around without moving, and then types undo.
+fn Player.stray(edit self, edit rng: random.Rng) {
+  for _ in 0..=rng.below(2) {
+    if rng.below(2) == 0 { @begin("restart", @number) } else { @begin("level 1", 1) }
+    match rng.below(4) {
+      0 => _ = @hint()
+      1 => @rescue()
+      2 => @expect_refusal("a 99", "There's no spot 99 on the rim.")
+      else => {}
+    }
+  }
+
+  @undo()
 }
 
 // Plays at random, follows any hints, and then takes every move back. `session` has to be at the
@@ -228,7 +279,7 @@ pub fn play_at_random(take session: Session, number: Int, take game: Game, edit 
   player.read_scene(player.say("look"))
   for _ in 0..30 {
     index = rng.below(player.game.raft.bubbles.size)
-    match rng.below(50) {
+    match rng.below(53) {
       0..=15 => if rng.choice(model.destinations(player.game, index)) is some(to) {
         player.roll(index, to)
       }
@@ -247,6 +298,7 @@ pub fn play_at_random(take session: Session, number: Int, take game: Game, edit 
       39..=40 => player.rescue()
       41..=44 => _ = player.hint()
       45..=48 => _ = player.hint(index)
+      49..=51 => player.stray(edit rng)
       else => if player.number < levels.size {
         player.begin("next", player.number + 1)
       } else {

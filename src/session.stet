@@ -164,6 +164,29 @@ fn Session.obey(edit self, typed: Command) -> Text? {
   }
 }
 
+// A game that's left unfinished comes back exactly as it was, whatever is typed in between, unless
+// another move is made. This is never called, and is only here to be proved.
+pub fn undo_brings_back(
+  take session: Session,
+  leaving: Command,
+  meanwhile: [Command],
+) -> ProofOnly<Bool> {
+  require session.current.game.moves > 0 and not session.current.game.food.is_empty()
+  require leaving is :restart | :next | :level(_)
+  claim result
+
+  spec left = session.current
+  _ = session.obey(leaving) catch _ { return proof_only(identical(session.current, left)) }
+  for typed in meanwhile {
+    if typed is :undo { break }
+    _ = session.obey(typed) catch _ { continue }
+    if typed is :roll(_, _) | :wait { return proof_only(true) }
+  }
+
+  _ = session.obey(:undo) catch _ { return proof_only(false) }
+  proof_only(identical(session.current, left))
+}
+
 fn Session.roll(edit self, name: Char, spot: Int) -> Text {
   @current.refuse_if_won()
   index = @current.find_bubble(name)
