@@ -17,6 +17,8 @@ None.
    is shorter.
 10. A hint, plain or for a bubble, changes nothing but my count of hints.
 11. A hint for a bubble never names another bubble, or wait.
+12. If I leave an unfinished game in which I've moved, undo brings it back exactly as it was, until I
+    make another move.
 
 ## Other rules that a player would notice
 - One move takes one bubble as far along the rim as the player likes.
@@ -40,6 +42,7 @@ None.
 - The snail crawls to the bubble nearest the raft's middle, and never stops a bubble from moving.
 - A bubble keeps its letter, and a popped bubble's letter isn't used again.
 - Undo takes a move back whole, with its pop, its meals and its place in the count.
+- A game whose moves have all been taken back has no move, so it isn't kept when it's left.
 - A position is lost if no rolls and waits win from it. Whenever one is drawn, a warning gives the
   fewest undos that reach one that isn't, and rescue does just those. A losing move is still listed,
   allowed and counted, and so is play after it.
@@ -49,8 +52,9 @@ None.
   it can't move, if all its rolls lose, or if another bubble or a wait wins sooner. Three answers
   come first, in this order: the level is won, there's no such bubble, and the position is lost.
 - A hint counts if it names a move, and asking again, for any bubble or none, only counts once a move
-  has been made or taken back. Undo and rescue give no hints back, and starting a level sets the
+  has been made or taken back. Taking moves back gives no hints back, and starting a level sets the
   count to zero. A win shows the count if it's above zero. Warnings and rescues are free.
+- Leaving a game and bringing it back doesn't change whether asking for a hint again would count.
 - Once a level is won, hint and rescue are refused as a move is.
 - Counts have no commas, so a warning says "1200 moves".
 - No reply takes over a second, and 1,000 moves, hints, undos, rescues and restarts on level 7 take

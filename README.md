@@ -43,6 +43,10 @@ along a rock, but can't squeeze between two bubbles. A terminal that can show co
 - **The warning.** Some moves leave no way to win. The game says so under each picture from then on,
   and lets you play on.
 - **`rescue`** takes back just enough moves that the level can be won again.
+- **`undo`** takes back a move, or brings back a game that you've just left. If `restart`, `next` or
+  `level 3` leaves a game that has a move and isn't won, it's kept until your next counted roll or
+  wait, and is then forgotten for good. It comes back exactly as it was, with its moves and its own
+  count of hints. Hints that you asked for while you were away aren't added.
 - **`hint`** names the first move of a shortest win, and doesn't make it:
   `Try a 6. You can win in 3 more moves, at par.`
 - **`hint b`** does the same for the bubble that you choose, and takes the lowest of its best spots:
@@ -51,7 +55,7 @@ along a rock, but can't squeeze between two bubbles. A terminal that can show co
 
 Warnings and rescues are free, but a win says how many hints you used, if any. A hint only counts if
 it names a move. Asking again, for any bubble or none, only counts once you've made a move or taken
-one back. Undo and rescue don't give hints back, and starting a level sets the count to zero.
+one back. Taking moves back gives no hints back, and starting a level sets the count to zero.
 
 The first time that a level starts, the game works out every position that it can reach. That takes
 about a quarter of a second on level 7.
@@ -92,6 +96,9 @@ their terms are defined in raft.stet, rim.stet, food.stet and meal.stet.
   once the level is won. Choosing a level is only refused if there's no such level.
 - Any move that's counted can be taken back. Undo puts the raft, the food and the count of moves back
   as they were before that move.
+- If you leave a game that has a move and isn't won, the next undo brings it back exactly as it was,
+  with its level, its moves and its hints, whatever comes between other than a counted roll or wait.
+- No other game is kept. Once a move is counted, or the game is brought back, it's no longer kept.
 - A command that's refused changes nothing, and nor does a lone letter, look, levels or help.
 
 **Hints and rescue** (src/session.stet and src/hint.stet)
@@ -103,7 +110,7 @@ hint. These are proved:
   roll of that bubble.
 - Asking for a hint changes nothing but the counting of hints. One that names a move adds one, and
   asking again adds no more until a move is made or taken back. Starting a level sets the count to
-  zero, and nothing else changes it.
+  zero, a game that's brought back has its own count, and nothing else changes it.
 - A rescue does what some number of undos would. It stops at a position that isn't marked as lost,
   just before one that is.
 - Rescue only acts in a position that's marked as lost, and hint only names a move in one that

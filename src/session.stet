@@ -25,7 +25,7 @@ const help = """
     wait     let the food drift for one move
     hint     name the first move of a shortest win. Hints are counted.
     hint b   name a roll of bubble B that starts a shortest win, if it has one
-    undo     take back a move
+    undo     take back a move, or bring back a game that you've just left
     rescue   take back moves until the level can be won again
     restart  start this level again
     next     go on to the next level
@@ -50,19 +50,25 @@ type Attempt {
 
 pub type Session {
   current: Attempt,
-  atlases: Map<LevelNumber, Atlas>,  // These are slow to make, so each level's is kept.
+  kept: Attempt? = none,             // The player left this unfinished, and undo brings it back.
+  atlases: Map<LevelNumber, Atlas>,  // These are slow to make, so each is only made once.
   has_color: Bool,
 }
   claim @atlases.has(@current.number)
 
+  // A game is only kept until the next move, so undoing too far never reaches an older one.
+  claim if @kept is some(attempt) { @current.past.is_empty() and @atlases.has(attempt.number) }
+
 pub fn Session.new(number: LevelNumber, has_color: Bool) -> Session {
-  begin(number, Map(), has_color)
+  var atlases = Map<LevelNumber, Atlas>()
+  current = begin(number, edit atlases)
+  Session { current, atlases, has_color }
 }
 
-fn begin(number: LevelNumber, take atlases: Map<LevelNumber, Atlas>, has_color: Bool) -> Session {
+fn begin(number: LevelNumber, edit atlases: Map<LevelNumber, Atlas>) -> Attempt {
   game = level(number).start()
   if not atlases.has(number) { atlases[number] = Atlas.survey(game) }
-  Session { current: Attempt { number, game }, atlases, has_color }
+  Attempt { number, game }
 }
 
 pub fn Session.greeting(self) -> Text {
@@ -85,12 +91,13 @@ fn Session.obey(edit self, typed: Command) -> Text? {
   // A line that's refused changes nothing.
   claim if fails { identical(self, old self) }
 
-  // A move saves the whole game as it was, and undo brings back the last that was saved. A rescue
-  // does what some number of undos would.
+  // A move saves the whole game as it was, and undo brings back a kept game, or else the last that
+  // was saved. A rescue does what some number of undos would.
   claim if succeeds {
     match typed {
       :roll(_, _) | :wait =>
         @current.number == was.number and identical(@current.past, was.past + [was.game])
+      :undo if old @kept is some(attempt) => identical(@current, attempt)
       :undo =>
         @current.number == was.number and identical(@current.past + [@current.game], was.past)
       :rescue => @current.number == was.number
@@ -107,16 +114,27 @@ fn Session.obey(edit self, typed: Command) -> Text? {
     }
   }
 
+  // Leaving an unfinished game keeps it, and only a move or bringing it back ends that.
+  claim if succeeds {
+    match typed {
+      :restart | :next | :level(_) if was.game.moves > 0 and not was.game.food.is_empty() =>
+        identical(@kept, some(was))
+      :roll(_, _) | :wait | :undo => @kept is none
+      else => identical(@kept, old @kept)
+    }
+  }
+
   // A rescue stops just before a move that lost the game.
   claim if succeeds and typed is :rescue {
     not @is_lost(@current.game) and @is_lost((was.past + [was.game])[@current.past.size + 1])
   }
 
-  // A hint counts once until the game changes, and only starting a level lowers the count.
+  // A hint counts once until the game changes, and a level starts with none counted.
   claim if succeeds {
     match typed {
       :hint(_) => @current.has_hint
         and @current.hints_used == was.hints_used + if was.has_hint { 0 } else { 1 }
+      :undo if old @kept is not none => true  // A kept game comes back whole, with its own count.
       :roll(_, _) | :wait | :undo | :rescue =>
         not @current.has_hint and @current.hints_used == was.hints_used
       :restart | :next | :level(_) => not @current.has_hint and @current.hints_used == 0
@@ -139,7 +157,7 @@ fn Session.obey(edit self, typed: Command) -> Text? {
         and before.raft.bubbles.find_where(bubble => bubble.name == name) is some(index)
         and not (old self).is_lost(before)
         and suggest_roll((old @atlases)[was.number], before, index) is not none)
-    :undo => succeeds == (before.moves > 0)
+    :undo => succeeds == (before.moves > 0 or old @kept is not none)
     :rescue => succeeds == (not before.food.is_empty() and (old self).is_lost(before))
     :next => succeeds == (was.number < levels.size)
     :level(number) => succeeds == (1 <= number <= levels.size)
@@ -178,6 +196,8 @@ pub fn undo_brings_back(
   spec left = session.current
   _ = session.obey(leaving) catch _ { return proof_only(identical(session.current, left)) }
   for typed in meanwhile {
+    invariant identical(session.kept, some(left))
+
     if typed is :undo { break }
     _ = session.obey(typed) catch _ { continue }
     if typed is :roll(_, _) | :wait { return proof_only(true) }
@@ -199,6 +219,7 @@ fn Session.roll(edit self, name: Char, spot: Int) -> Text {
 
   @current.past.push(before)
   @current.has_hint = false
+  @kept = none
   steps = (roll.route.cells.size - 1).with_noun("cell", "cells")
   ending = if roll.is_popped { ", touches the weed and pops!" } else { "." }
   @report("{name} rolls {steps}{ending}", roll.meals)
@@ -208,6 +229,7 @@ fn Session.wait(edit self) -> Text {
   @current.refuse_if_won()
   @current.past.push(@current.game)
   @current.has_hint = false
+  @kept = none
   meals = @current.game.wait()
   @report("The snail waits.", meals)
 }
@@ -252,6 +274,11 @@ fn advice(game: Game, move: Move) -> Text {
 }
 
 fn Session.undo(edit self) -> Text {
+  if @kept.take() is some(attempt) {
+    @current = attempt
+    return "You're back in level {@current.number}, where you left off.\n\n{@scene()}"
+  }
+
   if @current.past.is_empty() { fail Complaint { message: "There's no move to take back." } }
   @take_back(1)
 }
@@ -265,9 +292,9 @@ fn Session.rescue(edit self) -> Text {
 fn Session.take_back(edit self, moves: Size) -> Text {
   require 1 <= moves <= @current.past.size
 
-  kept = @current.past.size - moves
-  @current.game = @current.past[kept]
-  @current.past.truncate(kept)
+  remaining = @current.past.size - moves
+  @current.game = @current.past[remaining]
+  @current.past.truncate(remaining)
   @current.has_hint = false
   subject = if moves == 1 { "The move is" } else { "{moves} moves are" }
   "{subject} taken back.\n\n{@scene()}"
@@ -304,7 +331,8 @@ fn Session.go_to(edit self, wanted: Int) -> Text {
   number = LevelNumber.of(wanted)
     else fail Complaint { message: "The levels go from 1 to {levels.size}." }
 
-  self = begin(number, replace(edit @atlases, Map()), @has_color)
+  left = replace(edit @current, begin(number, edit @atlases))
+  if not left.past.is_empty() and not left.game.is_won() { @kept = left }
   @introduction()
 }
 

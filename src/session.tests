@@ -126,7 +126,7 @@ test "undo takes back a pop, a wait and the count, and skips refused moves" {
   expect session.answer("undo") == "There's no move to take back."
 }
 
-test "a level starts afresh, with nothing to undo" {
+test "a level starts afresh, with no moves" {
   (line, heading) = each(
     ("restart", "Level 2 of 7: The Strait"),
     ("next", "Level 3 of 7: Sawgrass"),
@@ -220,6 +220,10 @@ test "help explains every command" {
   word =
     each("wait", "hint", "hint b", "undo", "rescue", "restart", "next", "levels", "look", "quit")
   expect reply.contains("\n  {word} ")
+}
+
+test "help says that undo can bring back a game" {
+  expect help.lines().has("  undo     take back a move, or bring back a game that you've just left")
 }
 
 // Types each of the lines, which have commas between them, and returns the last reply.

@@ -28,6 +28,16 @@ expect_line "B rolls 3 cells."
 expect_line "This level can't be won from here. Type rescue to take back 20000 moves."
 expect_line "20000 moves are taken back."
 
+# A long game can be left and brought back 500 times in ten seconds, and still has all its moves.
+{
+  echo level 7
+  yes wait | head -20000
+  for round in $(seq 500); do printf 'restart\nundo\n'; done
+  echo rescue
+} | (ulimit -t 10; exec "$PROGRAM") | grep -e 'left off' -e 'taken back' > out
+test "$(grep -cxF "You're back in level 7, where you left off." out)" = 500
+expect_line "20000 moves are taken back."
+
 # The slowest reply is the one that starts a level. The limits are on processor time, so that a busy
 # machine doesn't fail them.
 for level in 1 2 3 4 5 6 7; do
