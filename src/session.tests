@@ -438,3 +438,17 @@ test "a game doesn't come back if it had no move or was won, or after another mo
   var session = Session(1, has_color: false)
   expect session.say("{lines},undo") == "There's no move to take back."
 }
+
+test "a bubble eats where it stops, and not as it rolls past" {
+  var session = Session(7, has_color: false)
+  past = session.say("a 4")
+  expect past.starts_with("A rolls 4 cells.\n\n") and past.contains("Food left: 4")
+  expect session.say("undo,a 5")
+    .starts_with("A rolls 3 cells.\nThe snail eats, and blows bubble E.\n\n")
+}
+
+test "help says when the snail eats" {
+  var session = Session(1, has_color: false)
+  rule = "The snail only eats once the bubble has stopped, and not as it rolls past."
+  expect session.say("help").contains("needs 3 to float.\n{rule}\n\n")
+}
