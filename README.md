@@ -31,7 +31,7 @@ The other commands are `wait`, `undo`, `restart`, `next`, `levels`, `level 3`, `
 | Symbol | What it is |
 |-|-|
 | `(B)`, `@A@` | A bubble, and the one that the snail hangs beneath. The snail needs three to float. |
-| `*↙` | Food, and the way that it drifts. When it touches the raft, it becomes a new bubble. |
+| `*↙` | Food, and the way that it drifts. It becomes a new bubble if it touches the raft at rest. A bubble that only rolls past doesn't eat it. |
 | `###` | Rock. |
 | `\W/`, `!` | Weed, and the water where a bubble would touch it and pop. |
 
@@ -88,8 +88,9 @@ their terms are defined in raft.stet, rim.stet, food.stet and meal.stet.
 **Food**
 - In each move, each piece in turn drifts one cell ahead if that's empty water clear of weed, and
   otherwise turns around. No two pieces share a cell.
-- The snail eats all that touches the raft, before the drift and again after it. Each new bubble
-  stands where the food was eaten. The rest of the food stays where it drifted.
+- Once any roll has ended, the snail eats all that touches the raft, before the drift and again
+  after it. Each new bubble stands where the food was eaten. The rest of the food stays where it
+  drifted.
 
 **Commands and undo** (src/session.stet)
 - A typed roll is counted exactly when it's fair and the level isn't won yet. A wait is only refused

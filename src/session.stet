@@ -19,6 +19,7 @@ const help = """
   A bubble rolls any distance along the rim in one move, as long as the others
   hold together. It can't squeeze between two bubbles. Each meal becomes a new
   bubble, and the snail needs {min_bubbles} to float.
+  The snail only eats once the bubble has stopped, and not as it rolls past.
 
     a 7      roll bubble A to spot 7
     a        say where A can go, or why it can't
