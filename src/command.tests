@@ -2,6 +2,35 @@ test "a roll can be typed in several ways" {
   expect parse(each("b 12", "B12", "  b\tto 12 ", "b 12!")) == :roll('B', 12)
 }
 
+test "any form of a roll can end as a hint's pop does" {
+  roll = each("b 12", "B12", "  b\tto 12", "b 12!", "b12!", "b to 12!")
+  ending = each(", and let it pop", ",  AND let\tit  Pop ", ",and let it pop")
+  expect parse(roll + ending) == :roll('B', 12)
+}
+
+test "nothing but a roll can end that way" {
+  start = each("", "a", "a to", "7", "wait", "hint", "hint b", "undo", "level", "level 2", "quit")
+  expect parse("{start}, and let it pop") is none
+}
+
+test "that ending needs its comma right after the spot, all of its words, and no more" {
+  ending = each(
+    ",",
+    ", and let it",
+    ", let it pop",
+    " and let it pop",
+    " , and let it pop",
+    "\t,and let it pop",
+    ",, and let it pop",
+    ", and letit pop",
+    ", and let it pop now",
+    ", and let it pop.",
+    ", and let it pop, and let it pop",
+  )
+
+  expect parse("a 6{ending}") is none
+}
+
 test "words are commands, and a lone letter asks about a bubble" {
   expect parse("Wait") == :wait
   expect parse("hInT") == :hint(none) and parse("Rescue") == :rescue

@@ -452,3 +452,19 @@ test "help says when the snail eats" {
   rule = "The snail only eats once the bubble has stopped, and not as it rolls past."
   expect session.say("help").contains("needs 3 to float.\n{rule}\n\n")
 }
+
+test "a roll that ends as a hint's pop does is just that roll, whether it pops or not" {
+  (lines, line, roll) = each(
+    ("level 5,a 3,hint b", "b 1, and let it pop", "b 1"),
+    ("level 5,a 3", "B1!,  AND let it  POP", "b 1"),
+    ("level 5,a 3", "f to 1, and let it pop", "f 1"),
+    ("look", "a 6, and let it pop", "a 6"),
+    ("look", "a 1, and let it pop", "a 1"),
+  )
+
+  var session = Session(1, has_color: false)
+  _ = session.say(lines)
+  var plain = copy session
+  expect session.answer(line) == plain.answer(roll)
+  expect session == plain
+}
