@@ -107,9 +107,10 @@ fn Player.words_for(self, refusal: Refusal) -> Text {
   }
 }
 
-fn Player.roll(edit self, index: Size, to: Cell) {
+// Types the bubble's letter and the spot's number, unless it's given other words for the roll.
+fn Player.roll(edit self, index: Size, to: Cell, words: Text? = none) {
   (name, spot) = (@game.raft.bubbles[index].name, @number_of(to))
-  line = "{name} {spot}"
+  line = words else "{name} {spot}"
   if @game.food.is_empty() { return @expect_refusal(line, @all_eaten()) }
   var next = copy @game
   roll = next.roll(index, to) catch refusal {
@@ -212,8 +213,8 @@ fn Player.hint(edit self, chosen: Size? = none) -> (Text, Int)? {
   none
 }
 
-// Each hinted move is counted, and the last of those that were promised wins. The player asks
-// about a bubble first, and takes a plain hint if there's none for it.
+// Each move is typed in the hint's own words and is counted, and the last that was promised wins.
+// The player asks about a bubble first, and takes a plain hint if there's none for it.
 fn Player.follow_hints(edit self, edit rng: random.Rng) {
   (_, promised) = @hint() else return
   finish = @past.size + promised
@@ -226,7 +227,7 @@ fn Player.follow_hints(edit self, edit rng: random.Rng) {
       spot = advice[2..].trim_suffix(", and let it pop").to_int() else panic("no spot in {advice}")
       to = screen.numbered_cells(@picture, @game)[spot]
       expect advice.ends_with("pop") == model.touches_weed(@game, model.center(to))
-      @roll(index else panic("no bubble in {advice}"), to)
+      @roll(index else panic("no bubble in {advice}"), to, words: advice)
     }
 
     expect @past.size + moves - 1 == finish

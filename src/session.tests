@@ -468,3 +468,20 @@ test "a roll that ends as a hint's pop does is just that roll, whether it pops o
   expect session.answer(line) == plain.answer(roll)
   expect session == plain
 }
+
+test "in every position of every level, a hint's words for any move are read as that move" {
+  set_time_limit(120s)
+  solver.visit_all(level(each(1..=levels.size)).start(), (game, moves) => {
+    spots = view.spots(game)
+    for (move, _) in moves {
+      match move {
+        :wait => expect command.parse(advice(game, :wait)) == :wait
+        :roll(from, to) => {
+          index = solver.bubble_at(game, from)
+          expect command.parse(advice(game, :roll(index, to)))
+            == :roll(game.raft.bubbles[index].name, view.spot_number(spots, to))
+        }
+      }
+    }
+  })
+}
