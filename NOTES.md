@@ -19,6 +19,7 @@ None.
 11. A hint for a bubble never names another bubble, or wait.
 12. If I leave an unfinished game in which I've moved, undo brings it back exactly as it was, until I
     make another move.
+13. Any move that a hint names can be typed back in the hint's own words.
 
 ## Other rules that a player would notice
 - One move takes one bubble as far along the rim as the player likes.
@@ -55,6 +56,8 @@ None.
   has been made or taken back. Taking moves back gives no hints back, and starting a level sets the
   count to zero. A win shows the count if it's above zero. Warnings and rescues are free.
 - Leaving a game and bringing it back doesn't change whether asking for a hint again would count.
+- In a roll's ending, `, and let it pop`, the comma has no space before it, and needs none after it.
+  A full stop after a move isn't understood.
 - Once a level is won, hint and rescue are refused as a move is.
 - Counts have no commas, so a warning says "1200 moves".
 - No reply takes over a second, and 1,000 moves, hints, undos, rescues and restarts on level 7 take

@@ -53,6 +53,9 @@ along a rock, but can't squeeze between two bubbles. A terminal that can show co
   `Try b 6. You can win in 3 more moves, at par.` A hint never sends you a longer way, so if B can't
   move, or no shortest win starts with it, you get `There's no hint for B. Try hint by itself.`
 
+You can type a hint's move back in its own words. Any roll may end with `, and let it pop`, and then
+does just what it does alone, so `b 1, and let it pop` is the same as `b 1`.
+
 Warnings and rescues are free, but a win says how many hints you used, if any. A hint only counts if
 it names a move. Asking again, for any bubble or none, only counts once you've made a move or taken
 one back. Taking moves back gives no hints back, and starting a level sets the count to zero.
@@ -129,7 +132,8 @@ tested.
   words of each reason are read back and compared with the game, after moves and after undo.
 - That a typed letter and number move that bubble to that spot, that no two bubbles share a letter,
   and that `min_bubbles` is three.
-- That each command that the game suggests works.
+- That each command that the game suggests works, and that a hint's words are read back as the move
+  that it names. That's tried for every move in every position, each with one set of letters.
 - That each level can be won, and in no fewer moves than its par. A solver tries every move.
 - That a position is marked as lost exactly when it can't be won, so that rescue finds the last one
   that can, and that a hint starts a shortest win, gives its length and breaks ties by letter and

@@ -15,9 +15,18 @@ pub type Command =
   | help
   | quit
 
-// No command has a one-letter form, since a letter names a bubble.
+// A hint may end a roll with ", and let it pop", so the player may too.
 pub fn parse(line: Str) -> Command? {
   typed = line.upper_ascii()
+  (start, some(ending)) = typed.cut(',') else return parse_plain(typed)
+  if start != start.trim_end() { return none }  // The comma comes right after the spot.
+  if ending.words().list() is not ["AND", "LET", "IT", "POP"] { return none }
+  command = try parse_plain(start)
+  if command is :roll(_, _) { command } else { none }
+}
+
+// `typed` is in capitals. No command has a one-letter form, since a letter names a bubble.
+fn parse_plain(typed: Str) -> Command? {
   match typed.words().list() {
     [] | ["LOOK"] => :look
     ["WAIT"] => :wait
