@@ -1,5 +1,6 @@
 // Answers the player's lines.
 import ./atlas { Atlas }
+import ./attempt { Attempt, differ_only_in_hints }
 import ./command { Command }
 import ./game { Game, Move, Refusal, is_fair_move }
 import ./hex { Cell }
@@ -38,17 +39,6 @@ const help = """
 // Why a line did nothing.
 type Complaint { message: Text }
 
-// One try at a level, with all that the player has done in it.
-type Attempt {
-  number: LevelNumber,
-  game: Game,
-  past: List<Game> = [],  // This has the game as it was before each move.
-  hints_used: Size = 0,
-  has_hint: Bool = false,  // A hint has been counted since the last move was made or taken back.
-}
-  // Every move that's counted can be taken back, and that lowers the count by one.
-  claim @game.moves == @past.size and every moves, game in @past { game.moves == moves }
-
 pub type Session {
   current: Attempt,
   kept: Attempt? = none,             // The player left this unfinished, and undo brings it back.
@@ -69,7 +59,7 @@ pub fn Session.new(number: LevelNumber, has_color: Bool) -> Session {
 fn begin(number: LevelNumber, edit atlases: Map<LevelNumber, Atlas>) -> Attempt {
   game = level(number).start()
   if not atlases.has(number) { atlases[number] = Atlas.survey(game) }
-  Attempt { number, game }
+  Attempt(number, game)
 }
 
 pub fn Session.greeting(self) -> Text {
@@ -87,7 +77,8 @@ pub fn Session.answer(edit self, line: Str) -> Text? {
 }
 
 fn Session.obey(edit self, typed: Command) -> Text? {
-  spec was = old @current
+  spec old_attempt = old @current
+  spec old_game = old_attempt.game
 
   // A line that's refused changes nothing.
   claim if fails { identical(self, old self) }
@@ -96,21 +87,17 @@ fn Session.obey(edit self, typed: Command) -> Text? {
   // was saved. A rescue does what some number of undos would.
   claim if succeeds {
     match typed {
-      :roll(_, _) | :wait =>
-        @current.number == was.number and identical(@current.past, was.past + [was.game])
+      :roll(_, _) | :wait => @current.number == old_attempt.number
+        and identical(@current.past, old_attempt.past + [old_game])
       :undo if old @kept is some(attempt) => identical(@current, attempt)
-      :undo =>
-        @current.number == was.number and identical(@current.past + [@current.game], was.past)
-      :rescue => @current.number == was.number
-        and @current.past.size < was.past.size
-        and identical(@current.past + [@current.game], was.past[..@current.past.size + 1])
+      :undo => @current.number == old_attempt.number
+        and identical(@current.past + [@current.game], old_attempt.past)
+      :rescue => @current.number == old_attempt.number
+        and @current.past.size < old_attempt.past.size
+        and identical(@current.past + [@current.game], old_attempt.past[..@current.past.size + 1])
       :restart | :next | :level(_) => @current.past.is_empty()
       :hint(_) => identical(self, Session { ..old self, current: @current })
-        and identical(@current, Attempt {
-          ..was,
-          hints_used: @current.hints_used,
-          has_hint: @current.has_hint,
-        })
+        and differ_only_in_hints(@current, old_attempt)
       :ask(_) | :levels | :look | :help | :quit => identical(self, old self)
     }
   }
@@ -118,8 +105,8 @@ fn Session.obey(edit self, typed: Command) -> Text? {
   // Leaving an unfinished game keeps it, and only a move or bringing it back ends that.
   claim if succeeds {
     match typed {
-      :restart | :next | :level(_) if was.game.moves > 0 and not was.game.food.is_empty() =>
-        identical(@kept, some(was))
+      :restart | :next | :level(_) if old_game.moves > 0 and not old_game.food.is_empty() =>
+        identical(@kept, some(old_attempt))
       :roll(_, _) | :wait | :undo => @kept is none
       else => identical(@kept, old @kept)
     }
@@ -127,40 +114,41 @@ fn Session.obey(edit self, typed: Command) -> Text? {
 
   // A rescue stops just before a move that lost the game.
   claim if succeeds and typed is :rescue {
-    not @is_lost(@current.game) and @is_lost((was.past + [was.game])[@current.past.size + 1])
+    not @is_lost(@current.game)
+      and @is_lost((old_attempt.past + [old_game])[@current.past.size + 1])
   }
 
   // A hint counts once until the game changes, and a level starts with none counted.
   claim if succeeds {
     match typed {
-      :hint(_) => @current.has_hint
-        and @current.hints_used == was.hints_used + if was.has_hint { 0 } else { 1 }
+      :hint(_) => @current.is_hint_counted
+        and @current.hints_used
+          == old_attempt.hints_used + if old_attempt.is_hint_counted { 0 } else { 1 }
       :undo if old @kept is not none => true  // A kept game comes back whole, with its own count.
       :roll(_, _) | :wait | :undo | :rescue =>
-        not @current.has_hint and @current.hints_used == was.hints_used
-      :restart | :next | :level(_) => not @current.has_hint and @current.hints_used == 0
+        not @current.is_hint_counted and @current.hints_used == old_attempt.hints_used
+      :restart | :next | :level(_) => not @current.is_hint_counted and @current.hints_used == 0
       :ask(_) | :levels | :look | :help | :quit => true  // These change nothing.
     }
   }
 
   // A line is refused exactly when it can't be done, so an unfair roll is never counted.
-  spec before = was.game
   claim match typed {
     :roll(name, spot) => succeeds
-      == (not before.food.is_empty()
-        and before.raft.bubbles.find_where(bubble => bubble.name == name) is some(index)
-        and view.spots(before).get(spot - 1) is some(to)
-        and is_fair_move(before.sea, before.raft.bubbles, index, to))
-    :wait => succeeds == not before.food.is_empty()
-    :hint(none) => succeeds == (not before.food.is_empty() and not (old self).is_lost(before))
+      == (not old_game.food.is_empty()
+        and old_game.raft.bubbles.find_where(bubble => bubble.name == name) is some(index)
+        and view.spots(old_game).get(spot - 1) is some(to)
+        and is_fair_move(old_game.sea, old_game.raft.bubbles, index, to))
+    :wait => succeeds == not old_game.food.is_empty()
+    :hint(none) => succeeds == (not old_game.food.is_empty() and not (old self).is_lost(old_game))
     :hint(some(name)) => succeeds
-      == (not before.food.is_empty()
-        and before.raft.bubbles.find_where(bubble => bubble.name == name) is some(index)
-        and not (old self).is_lost(before)
-        and suggest_roll((old @atlases)[was.number], before, index) is not none)
-    :undo => succeeds == (before.moves > 0 or old @kept is not none)
-    :rescue => succeeds == (not before.food.is_empty() and (old self).is_lost(before))
-    :next => succeeds == (was.number < levels.size)
+      == (not old_game.food.is_empty()
+        and old_game.raft.bubbles.find_where(bubble => bubble.name == name) is some(index)
+        and not (old self).is_lost(old_game)
+        and suggest_roll((old @atlases)[old_attempt.number], old_game, index) is not none)
+    :undo => succeeds == (old_game.moves > 0 or old @kept is not none)
+    :rescue => succeeds == (not old_game.food.is_empty() and (old self).is_lost(old_game))
+    :next => succeeds == (old_attempt.number < levels.size)
     :level(number) => succeeds == (1 <= number <= levels.size)
     :ask(_) => true  // It changes nothing either way.
     :restart | :levels | :look | :help | :quit => succeeds
@@ -168,7 +156,7 @@ fn Session.obey(edit self, typed: Command) -> Text? {
 
   match typed {
     :roll(name, spot) => @roll(name, spot)
-    :ask(name) => @current.describe(name)
+    :ask(name) => @describe(name)
     :wait => @wait()
     :hint(name) => @hint(name)
     :undo => @undo()
@@ -209,17 +197,14 @@ pub fn undo_brings_back(
 }
 
 fn Session.roll(edit self, name: Char, spot: Int) -> Text {
-  @current.refuse_if_won()
-  index = @current.find_bubble(name)
+  @refuse_if_won()
+  index = @find_bubble(name)
   spots = view.spots(@current.game)
   to = spots.get(spot - 1) else fail Complaint { message: "There's no spot {spot} on the rim." }
-  before = copy @current.game
-  roll = @current.game.roll(index, to) catch refusal {
+  roll = @current.roll(index, to) catch refusal {
     fail Complaint { message: "{name} can't go to {spot}: {reason(refusal, spots)}." }
   }
 
-  @current.past.push(before)
-  @current.has_hint = false
   @kept = none
   steps = (roll.route.cells.size - 1).with_noun("cell", "cells")
   ending = if roll.is_popped { ", touches the weed and pops!" } else { "." }
@@ -227,11 +212,9 @@ fn Session.roll(edit self, name: Char, spot: Int) -> Text {
 }
 
 fn Session.wait(edit self) -> Text {
-  @current.refuse_if_won()
-  @current.past.push(@current.game)
-  @current.has_hint = false
+  @refuse_if_won()
+  meals = @current.wait()
   @kept = none
-  meals = @current.game.wait()
   @report("The snail waits.", meals)
 }
 
@@ -243,12 +226,11 @@ fn Session.hint(edit self, chosen: Char?) -> Text {
     }
   }
 
-  @current.refuse_if_won()
+  @refuse_if_won()
   best = if chosen is some(name) { @best_roll(name) } else { @best_move() }
-  if not @current.has_hint { @current.hints_used += 1 }
-  @current.has_hint = true
+  @current.count_hint()
 
-  extra = @current.game.moves + best.moves_to_win - level(@current.number).par
+  extra = @current.moves_over_par(best.moves_to_win)
   score = if extra == 0 { "at par" } else { "{extra} over par" }
   moves = counted(best.moves_to_win, "more move")
   "Try {advice(@current.game, best.move)}. You can win in {moves}, {score}."
@@ -261,7 +243,7 @@ fn Session.best_move(self) -> Hint {
 }
 
 fn Session.best_roll(self, name: Char) -> Hint {
-  index = @current.find_bubble(name)
+  index = @find_bubble(name)
   @refuse_if_lost()
   suggest_roll(@atlases[@current.number], @current.game, index)
     else fail Complaint { message: "There's no hint for {name}. Try hint by itself." }
@@ -285,7 +267,7 @@ fn Session.undo(edit self) -> Text {
 }
 
 fn Session.rescue(edit self) -> Text {
-  @current.refuse_if_won()
+  @refuse_if_won()
   if not @is_lost(@current.game) { fail Complaint { message: "This level can still be won." } }
   @take_back(@undos_to_rescue())
 }
@@ -293,10 +275,7 @@ fn Session.rescue(edit self) -> Text {
 fn Session.take_back(edit self, moves: Size) -> Text {
   require 1 <= moves <= @current.past.size
 
-  remaining = @current.past.size - moves
-  @current.game = @current.past[remaining]
-  @current.past.truncate(remaining)
-  @current.has_hint = false
+  @current.take_back(moves)
   subject = if moves == 1 { "The move is" } else { "{moves} moves are" }
   "{subject} taken back.\n\n{@scene()}"
 }
@@ -333,11 +312,9 @@ fn Session.go_to(edit self, wanted: Int) -> Text {
     else fail Complaint { message: "The levels go from 1 to {levels.size}." }
 
   left = replace(edit @current, begin(number, edit @atlases))
-  if not left.past.is_empty() and not left.game.is_won() { @kept = left }
+  if left.is_under_way() { @kept = left }
   @introduction()
 }
-
-fn Attempt.is_last_level(self) -> Bool { @number == levels.size }
 
 fn level_list() -> Text {
   List
@@ -345,23 +322,23 @@ fn level_list() -> Text {
     .join("\n")
 }
 
-fn Attempt.describe(self, name: Char) -> Text {
+fn Session.describe(self, name: Char) -> Text {
   @refuse_if_won()
-  routes = @game.routes(@find_bubble(name)) catch Refusal(refusal) {
-    return "{name} can't move: {reason(refusal, view.spots(@game))}."
+  routes = @current.game.routes(@find_bubble(name)) catch Refusal(refusal) {
+    return "{name} can't move: {reason(refusal, view.spots(@current.game))}."
   }
 
-  "{name} {view.choices(@game, routes)}."
+  "{name} {view.choices(@current.game, routes)}."
 }
 
-fn Attempt.find_bubble(self, name: Char) -> Size {
-  @game.raft.bubbles.find_where(bubble => bubble.name == name)
+fn Session.find_bubble(self, name: Char) -> Size {
+  @current.game.raft.bubbles.find_where(bubble => bubble.name == name)
     else fail Complaint { message: "There's no bubble {name}." }
 }
 
-fn Attempt.refuse_if_won(self) {
-  if @game.is_won() {
-    onward = if @is_last_level() { "levels" } else { "next" }
+fn Session.refuse_if_won(self) {
+  if @current.game.is_won() {
+    onward = if @current.is_last_level() { "levels" } else { "next" }
     fail Complaint {
       message: "The snail has eaten all the food here. Try {onward}, undo or restart.",
     }
@@ -396,20 +373,20 @@ fn Session.scene(self) -> Text {
   game = @current.game
   counts = "Moves: {game.moves} (par {level(@current.number).par})   "
     + "Bubbles: {game.raft.bubbles.size} (needs {min_bubbles})   Food left: {game.food.size}"
-  var last = if game.is_won() { @current.verdict() } else { view.free_bubbles(game) }
+  var last = if game.is_won() { @verdict() } else { view.free_bubbles(game) }
   if @is_lost(game) { last += "\n{@warning()}" }
   "{view.draw(game, @has_color)}\n\n{counts}\n{last}"
 }
 
-fn Attempt.verdict(self) -> Text {
-  extra = @game.moves - level(@number).par
+fn Session.verdict(self) -> Text {
+  extra = @current.moves_over_par()
   score = if extra == 0 { "It can't be done in fewer!" } else { "That's {extra} over par." }
-  onward = if @is_last_level() {
+  onward = if @current.is_last_level() {
     "That was the last level. The snail drifts off into the sunset."
   } else {
     "Type next to go on, or restart to try again."
   }
 
-  hints = if @hints_used > 0 { "Hints used: {@hints_used}\n" } else { "" }
-  "The snail is fed, in {@game.moves} moves. {score}\n{hints}{onward}"
+  hints = if @current.hints_used > 0 { "Hints used: {@current.hints_used}\n" } else { "" }
+  "The snail is fed, in {@current.game.moves} moves. {score}\n{hints}{onward}"
 }

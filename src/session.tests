@@ -6,7 +6,7 @@ import ./solver
 
 // The session keeps the level's own atlas, so it gives no help in another sea.
 fn with_game(number: LevelNumber, game: Game) -> Session {
-  Session { ..Session(number, has_color: false), current: Attempt { number, game } }
+  Session { ..Session(number, has_color: false), current: Attempt(number, game) }
 }
 
 fn playing(picture: Str, number: LevelNumber = 1) -> Session {
@@ -48,7 +48,7 @@ test "the fourth bubble can pop, but the third can't" {
 }
 
 test "a bubble that's walled in says so" {
-  expect playing("o o o . . ←").current.describe('A') == "A can't move: it has no room to roll."
+  expect playing("o o o . . ←").describe('A') == "A can't move: it has no room to roll."
 }
 
 test "waiting counts as a move, and nothing moves once the food is gone" {
