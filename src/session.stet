@@ -1,43 +1,12 @@
-// Answers the player's lines.
+// Does what the player's lines ask. wording.stet has the words of the replies.
 import ./atlas { Atlas }
 import ./attempt { Attempt, differ_only_in_hints }
 import ./command { Command }
-import ./game { Game, Move, Refusal, is_fair_move }
-import ./hex { Cell }
+import ./game { Game, is_fair_move }
 import ./hint { Hint, suggest, suggest_roll }
 import ./levels { LevelNumber, level, levels }
-import ./raft { Bubble, min_bubbles }
 import ./view
-
-const help = """
-  Bring the raft up against all the food, in as few moves as you can.
-
-    (A)  a bubble    @A@  the bubble that the snail hangs beneath
-    ###  rock         *→  food, and the way that it drifts after each move
-    \\W/  weed         !   water where a bubble would touch weed, and pop
-     7   a spot on the rim. The spots are numbered afresh after each move.
-
-  A bubble rolls any distance along the rim in one move, as long as the others
-  hold together. It can't squeeze between two bubbles. Each meal becomes a new
-  bubble, and the snail needs {min_bubbles} to float.
-  The snail only eats once the bubble has stopped, and not as it rolls past.
-
-    a 7      roll bubble A to spot 7
-    a        say where A can go, or why it can't
-    wait     let the food drift for one move
-    hint     name the first move of a shortest win. Hints are counted.
-    hint b   name a roll of bubble B that starts a shortest win, if it has one
-    undo     take back a move, or bring back a game that you've just left
-    rescue   take back moves until the level can be won again
-    restart  start this level again
-    next     go on to the next level
-    levels   list the levels, and level 3 goes to the third
-    look     draw the sea again
-    quit     stop playing
-  """
-
-// Why a line did nothing.
-type Complaint { message: Text }
+import ./wording { Complaint }
 
 pub type Session {
   current: Attempt,
@@ -62,18 +31,12 @@ fn begin(number: LevelNumber, edit atlases: Map<LevelNumber, Atlas>) -> Attempt 
   Attempt(number, game)
 }
 
-pub fn Session.greeting(self) -> Text {
-  "The Snail's Bubble Raft\n"
-    + "Type a bubble's letter and a spot's number to roll it there, or type help.\n\n"
-    + @introduction()
-}
+pub fn Session.greeting(self) -> Text { "{wording.greeting}\n\n{@introduction()}" }
 
 // Returns none if the player has quit.
 pub fn Session.answer(edit self, line: Str) -> Text? {
-  typed = command.parse(line)
-    else return "I don't understand. Type a letter and a number, such as a 7, or type help."
-
-  @obey(typed) catch complaint { complaint.message }
+  typed = command.parse(line) else return wording.explain(:not_understood, @current)
+  @obey(typed) catch complaint { wording.explain(complaint, @current) }
 }
 
 fn Session.obey(edit self, typed: Command) -> Text? {
@@ -164,9 +127,9 @@ fn Session.obey(edit self, typed: Command) -> Text? {
     :restart => @go_to(@current.number)
     :next => @go_on()
     :level(number) => @go_to(number)
-    :levels => level_list()
+    :levels => wording.level_list()
     :look => @scene()
-    :help => help
+    :help => wording.help
     :quit => none
   }
 }
@@ -199,28 +162,27 @@ pub fn undo_brings_back(
 fn Session.roll(edit self, name: Char, spot: Int) -> Text {
   @refuse_if_won()
   index = @find_bubble(name)
-  spots = view.spots(@current.game)
-  to = spots.get(spot - 1) else fail Complaint { message: "There's no spot {spot} on the rim." }
-  roll = @current.roll(index, to) catch refusal {
-    fail Complaint { message: "{name} can't go to {spot}: {reason(refusal, spots)}." }
-  }
-
+  to = view.spots(@current.game).get(spot - 1) else fail Complaint.no_such_spot(spot)
+  roll = @current.roll(index, to) catch refusal { fail Complaint.unfair_roll(name, spot, refusal) }
   @kept = none
-  steps = (roll.route.cells.size - 1).with_noun("cell", "cells")
-  ending = if roll.is_popped { ", touches the weed and pops!" } else { "." }
-  @report("{name} rolls {steps}{ending}", roll.meals)
+  @report(wording.rolled(name, roll))
 }
 
 fn Session.wait(edit self) -> Text {
   @refuse_if_won()
   meals = @current.wait()
   @kept = none
-  @report("The snail waits.", meals)
+  @report(wording.waited(meals))
+}
+
+fn Session.describe(self, name: Char) -> Text {
+  @refuse_if_won()
+  wording.describe_bubble(@current.game, @find_bubble(name))
 }
 
 fn Session.hint(edit self, chosen: Char?) -> Text {
   // A hint for a bubble never names another bubble, or wait.
-  claim before advice(game, move) {
+  claim before wording.as_typed(game, move) {
     if chosen is some(name) {
       move is :roll(index, _) and game.raft.bubbles[index].name == name
     }
@@ -229,11 +191,7 @@ fn Session.hint(edit self, chosen: Char?) -> Text {
   @refuse_if_won()
   best = if chosen is some(name) { @best_roll(name) } else { @best_move() }
   @current.count_hint()
-
-  extra = @current.moves_over_par(best.moves_to_win)
-  score = if extra == 0 { "at par" } else { "{extra} over par" }
-  moves = counted(best.moves_to_win, "more move")
-  "Try {advice(@current.game, best.move)}. You can win in {moves}, {score}."
+  wording.suggestion(@current, best)
 }
 
 fn Session.best_move(self) -> Hint {
@@ -246,29 +204,22 @@ fn Session.best_roll(self, name: Char) -> Hint {
   index = @find_bubble(name)
   @refuse_if_lost()
   suggest_roll(@atlases[@current.number], @current.game, index)
-    else fail Complaint { message: "There's no hint for {name}. Try hint by itself." }
-}
-
-// Gives a move as it would be typed.
-fn advice(game: Game, move: Move) -> Text {
-  :roll(index, to) = move else return "wait"
-  line = "{game.raft.bubbles[index].name.lower_ascii()} {view.spot_number(view.spots(game), to)}"
-  if game.sea.is_sharp(to) { "{line}, and let it pop" } else { line }
+    else fail Complaint.no_hint_for(name)
 }
 
 fn Session.undo(edit self) -> Text {
   if @kept.take() is some(attempt) {
     @current = attempt
-    return "You're back in level {@current.number}, where you left off.\n\n{@scene()}"
+    return @report(wording.brought_back(@current.number))
   }
 
-  if @current.past.is_empty() { fail Complaint { message: "There's no move to take back." } }
+  if @current.past.is_empty() { fail Complaint.nothing_to_undo }
   @take_back(1)
 }
 
 fn Session.rescue(edit self) -> Text {
   @refuse_if_won()
-  if not @is_lost(@current.game) { fail Complaint { message: "This level can still be won." } }
+  if not @is_lost(@current.game) { fail Complaint.not_lost }
   @take_back(@undos_to_rescue())
 }
 
@@ -276,8 +227,7 @@ fn Session.take_back(edit self, moves: Size) -> Text {
   require 1 <= moves <= @current.past.size
 
   @current.take_back(moves)
-  subject = if moves == 1 { "The move is" } else { "{moves} moves are" }
-  "{subject} taken back.\n\n{@scene()}"
+  @report(wording.taken_back(moves))
 }
 
 fn Session.is_lost(self, game: Game) -> Bool { @atlases[@current.number].is_lost(game) }
@@ -289,104 +239,38 @@ fn Session.undos_to_rescue(self) -> Size {
   @current.past.size + 1 - @current.past.partition_point(game => not @is_lost(game))
 }
 
-fn Session.warning(self) -> Text {
-  moves = counted(@undos_to_rescue(), "move")
-  "This level can't be won from here. Type rescue to take back {moves}."
-}
-
-// `with_noun` would put commas in a large number, and the count of moves has none.
-fn counted(count: Int, noun: Str) -> Text {
-  if count == 1 { "1 {noun}" } else { "{count} {noun}s" }
-}
-
 fn Session.go_on(edit self) -> Text {
-  if @current.is_last_level() {
-    fail Complaint { message: "This is the last level. Type levels to choose another." }
-  }
-
+  if @current.is_last_level() { fail Complaint.no_next_level }
   @go_to(@current.number + 1)
 }
 
 fn Session.go_to(edit self, wanted: Int) -> Text {
-  number = LevelNumber.of(wanted)
-    else fail Complaint { message: "The levels go from 1 to {levels.size}." }
-
+  number = LevelNumber.of(wanted) else fail Complaint.no_such_level
   left = replace(edit @current, begin(number, edit @atlases))
   if left.is_under_way() { @kept = left }
   @introduction()
 }
 
-fn level_list() -> Text {
-  List
-    .filled_by(levels.size, i => "  level {i + 1}  {levels[i].name} (par {levels[i].par})")
-    .join("\n")
-}
-
-fn Session.describe(self, name: Char) -> Text {
-  @refuse_if_won()
-  routes = @current.game.routes(@find_bubble(name)) catch Refusal(refusal) {
-    return "{name} can't move: {reason(refusal, view.spots(@current.game))}."
-  }
-
-  "{name} {view.choices(@current.game, routes)}."
-}
-
 fn Session.find_bubble(self, name: Char) -> Size {
   @current.game.raft.bubbles.find_where(bubble => bubble.name == name)
-    else fail Complaint { message: "There's no bubble {name}." }
+    else fail Complaint.no_such_bubble(name)
 }
 
 fn Session.refuse_if_won(self) {
-  if @current.game.is_won() {
-    onward = if @current.is_last_level() { "levels" } else { "next" }
-    fail Complaint {
-      message: "The snail has eaten all the food here. Try {onward}, undo or restart.",
-    }
-  }
+  if @current.game.is_won() { fail Complaint.already_won }
 }
 
 fn Session.refuse_if_lost(self) {
-  if @is_lost(@current.game) { fail Complaint { message: @warning() } }
+  if @is_lost(@current.game) { fail Complaint.already_lost(@undos_to_rescue()) }
 }
 
-fn reason(refusal: Refusal, spots: [Cell]) -> Text {
-  match refusal {
-    :would_split => "the raft would come apart without it"
-    :hemmed_in => "it has no room to roll"
-    :out_of_reach => "it has no way there along the rim of the other bubbles"
-    :weed_on_the_way(cell) => "the weed would pop it on the way, at {view.spot_number(spots, cell)}"
-    :too_few => "it would pop, and the snail needs {min_bubbles} bubbles to float"
-  }
-}
+fn Session.introduction(self) -> Text { @report(wording.introduction(@current.number)) }
 
-fn Session.report(self, event: Str, meals: [Bubble]) -> Text {
-  eaten = meals.map(bubble => "The snail eats, and blows bubble {bubble.name}.\n").join("")
-  "{event}\n{eaten}\n{@scene()}"
-}
-
-fn Session.introduction(self) -> Text {
-  puzzle = level(@current.number)
-  "Level {@current.number} of {levels.size}: {puzzle.name}\n{puzzle.advice}\n\n{@scene()}"
-}
+// Says what has happened, and then shows the game as it is now.
+fn Session.report(self, event: Str) -> Text { "{event}\n\n{@scene()}" }
 
 fn Session.scene(self) -> Text {
-  game = @current.game
-  counts = "Moves: {game.moves} (par {level(@current.number).par})   "
-    + "Bubbles: {game.raft.bubbles.size} (needs {min_bubbles})   Food left: {game.food.size}"
-  var last = if game.is_won() { @verdict() } else { view.free_bubbles(game) }
-  if @is_lost(game) { last += "\n{@warning()}" }
-  "{view.draw(game, @has_color)}\n\n{counts}\n{last}"
-}
-
-fn Session.verdict(self) -> Text {
-  extra = @current.moves_over_par()
-  score = if extra == 0 { "It can't be done in fewer!" } else { "That's {extra} over par." }
-  onward = if @current.is_last_level() {
-    "That was the last level. The snail drifts off into the sunset."
-  } else {
-    "Type next to go on, or restart to try again."
-  }
-
-  hints = if @current.hints_used > 0 { "Hints used: {@current.hints_used}\n" } else { "" }
-  "The snail is fed, in {@current.game.moves} moves. {score}\n{hints}{onward}"
+  var scene = wording.scene(@current, @has_color)
+  if @is_lost(@current.game) { scene += "\n{wording.warning(@undos_to_rescue())}" }
+  scene
 }

@@ -156,7 +156,7 @@ test "there are no levels but those that are listed" {
 test "typing the solver's moves wins each level in par, on lines that fit in 80 columns" {
   set_time_limit(120s)
   var session = Session(each(1..=levels.size), has_color: false)
-  var transcript = "{session.greeting()}\n{help}\n"
+  var transcript = "{session.greeting()}\n{wording.help}\n"
   for move in solver.solve(session.current.game) else panic("it can't be won") {
     line = match move {
       :wait => "wait"
@@ -223,7 +223,8 @@ test "help explains every command" {
 }
 
 test "help says that undo can bring back a game" {
-  expect help.lines().has("  undo     take back a move, or bring back a game that you've just left")
+  expect wording.help.lines()
+    .has("  undo     take back a move, or bring back a game that you've just left")
 }
 
 // Types each of the lines, which have commas between them, and returns the last reply.
@@ -475,10 +476,10 @@ test "in every position of every level, a hint's words for any move are read as 
     spots = view.spots(game)
     for (move, _) in moves {
       match move {
-        :wait => expect command.parse(advice(game, :wait)) == :wait
+        :wait => expect command.parse(wording.as_typed(game, :wait)) == :wait
         :roll(from, to) => {
           index = solver.bubble_at(game, from)
-          expect command.parse(advice(game, :roll(index, to)))
+          expect command.parse(wording.as_typed(game, :roll(index, to)))
             == :roll(game.raft.bubbles[index].name, view.spot_number(spots, to))
         }
       }
