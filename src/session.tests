@@ -19,7 +19,27 @@ fn playing(picture: Str, number: LevelNumber = 1) -> Session {
 //     6   7   8   .   .   .
 const cove = ". . . W . .\n o . . . . ↙\no o o . # .\n . . . . . ."
 
-fn first_line(reply: Text?) -> Text { (reply else panic("it quit")).lines()[0] }
+// Types each of the lines, which have semicolons between them, and returns the last reply.
+fn Session.say(edit self, lines: Str) -> Text {
+  var reply = ""
+  for line in lines.split_text("; ") { reply = @answer(line) else panic("it quit") }
+  reply
+}
+
+fn first_line(reply: Str) -> Text { reply.lines()[0] }
+
+fn warning_of(moves: Str) -> Text {
+  "This level can't be won from here. Type rescue to take back {moves}."
+}
+
+fn welcome_back(number: Int, scene: Str) -> Text {
+  "You're back in level {number}, where you left off.\n\n{scene}"
+}
+
+// How a win at par ends, on any level but the last. `hints` is the line that counts them, if any.
+fn win_at_par(hints: Str) -> Text {
+  "It can't be done in fewer!\n{hints}Type next to go on, or restart to try again."
+}
 
 test "a refused move gets its reason, and changes nothing" {
   (line, reply) = each(
@@ -34,33 +54,32 @@ test "a refused move gets its reason, and changes nothing" {
   )
 
   var session = playing(cove)
-  expect session.answer(line) == reply
+  expect session.say(line) == reply
   expect session.scene() == playing(cove).scene()
 }
 
 test "the fourth bubble can pop, but the third can't" {
   var session = playing(cove)
-  expect session.answer("a") == "A rolls to 3, or pops at 4."
-  expect first_line(session.answer("a 4")) == "A rolls 2 cells, touches the weed and pops!"
+  expect session.say("a") == "A rolls to 3, or pops at 4."
+  expect first_line(session.say("a 4")) == "A rolls 2 cells, touches the weed and pops!"
   expect session.scene().contains("Moves: 1 (par 3)   Bubbles: 3 (needs 3)")
-  expect session.answer("b 3")
+  expect session.say("b 3")
     == "B can't go to 3: it would pop, and the snail needs 3 bubbles to float."
 }
 
 test "a bubble that's walled in says so" {
-  expect playing("o o o . . ←").describe('A') == "A can't move: it has no room to roll."
+  var session = playing("o o o . . ←")
+  expect session.say("a") == "A can't move: it has no room to roll."
 }
 
 test "waiting counts as a move, and nothing moves once the food is gone" {
   var session = playing("o o o . . . . ←")
-  for _ in 0..3 {
-    expect first_line(session.answer("wait")) == "The snail waits."
-  }
+  for _ in 0..3 { expect first_line(session.say("wait")) == "The snail waits." }
 
-  reply = session.answer("wait") else panic("it quit")
+  reply = session.say("wait")
   expect reply.contains("The snail eats, and blows bubble D.")
   expect reply.contains("The snail is fed, in 4 moves. That's 1 over par.")
-  expect first_line(session.answer(each("wait", "a 1", "a", "hint", "hint a", "hint q", "rescue")))
+  expect first_line(session.say(each("wait", "a 1", "a", "hint", "hint a", "hint q", "rescue")))
     .starts_with("The snail has eaten all")
   expect session.current.game.moves == 4
 }
@@ -68,13 +87,13 @@ test "waiting counts as a move, and nothing moves once the food is gone" {
 // The level's sea is swapped for one that's won in a single wait.
 fn won(number: LevelNumber) -> Session {
   var session = playing("o o o . ←", number)
-  _ = session.answer("wait")
+  _ = session.say("wait")
   session
 }
 
 test "once the last level is won, the player isn't sent on to the next" {
   var session = won(levels.size)
-  expect session.answer(each("wait", "a 1", "a", "hint", "hint a", "hint q", "rescue"))
+  expect session.say(each("wait", "a 1", "a", "hint", "hint a", "hint q", "rescue"))
     == "The snail has eaten all the food here. Try levels, undo or restart."
 }
 
@@ -92,18 +111,19 @@ fn suggestions(reply: Str) -> List<Text> {
   found
 }
 
-const sample_lines = "a 7,a 99,a,z,wait,hint,undo,rescue,restart,next,level 0,levels,look,help,jump"
+const sample_lines =
+  "a 7; a 99; a; z; wait; hint; undo; rescue; restart; next; level 0; levels; look; help; jump"
 
 test "every command that the game suggests works, on any level, before and after it's won" {
   set_time_limit(120s)
   number = each(1..=levels.size)
   start = if each(false, true) { won(number) } else { Session(number, has_color: false) }
   var tried = 0
-  for line in sample_lines.split(',') {
+  for line in sample_lines.split_text("; ") {
     var session = copy start
-    for word in suggestions(session.answer(line) else panic("it quit")) {
+    for word in suggestions(session.say(line)) {
       var follower = copy session
-      reply = follower.answer(word) else panic("it quit")
+      reply = follower.say(word)
 
       // A command that works shows a scene or a list, and a refusal is a single line.
       expect reply.contains("\n")
@@ -117,13 +137,13 @@ test "every command that the game suggests works, on any level, before and after
 test "undo takes back a pop, a wait and the count, and skips refused moves" {
   var session = playing(cove)
   start = session.scene()
-  _ = session.answer("a 4")
+  _ = session.say("a 4")
   popped = session.scene()
-  for line in ["wait", "c 1", "undo"] { _ = session.answer(line) }
+  _ = session.say("wait; c 1; undo")
   expect session.scene() == popped
-  _ = session.answer("undo")
+  _ = session.say("undo")
   expect session.scene() == start
-  expect session.answer("undo") == "There's no move to take back."
+  expect session.say("undo") == "There's no move to take back."
 }
 
 test "a level starts afresh, with no moves" {
@@ -134,23 +154,23 @@ test "a level starts afresh, with no moves" {
   )
 
   var session = Session(2, has_color: false)
-  _ = session.answer("wait")
-  expect first_line(session.answer(line)) == heading
+  _ = session.say("wait")
+  expect first_line(session.say(line)) == heading
   expect session.current.game.moves == 0 and session.current.past.is_empty()
 }
 
 test "color stays on, or off, when a level starts afresh" {
   has_color = each(false, true)
   var session = Session(2, has_color)
-  reply = session.answer(each("restart", "next", "level 7")) else panic("it quit")
+  reply = session.say(each("restart", "next", "level 7"))
   expect reply.contains("\u{1b}") == has_color
 }
 
 test "there are no levels but those that are listed" {
   var session = Session(7, has_color: false)
-  expect first_line(session.answer("levels")) == "  level 1  Open Water (par 3)"
-  expect session.answer(each("level 0", "level 8")) == "The levels go from 1 to 7."
-  expect session.answer("next") == "This is the last level. Type levels to choose another."
+  expect first_line(session.say("levels")) == "  level 1  Open Water (par 3)"
+  expect session.say(each("level 0", "level 8")) == "The levels go from 1 to 7."
+  expect session.say("next") == "This is the last level. Type levels to choose another."
 }
 
 test "typing the solver's moves wins each level in par, on lines that fit in 80 columns" {
@@ -166,7 +186,7 @@ test "typing the solver's moves wins each level in par, on lines that fit in 80 
       }
     }
 
-    transcript += "{session.answer(line) else panic("it quit")}\n"
+    transcript += "{session.say(line)}\n"
   }
 
   expect transcript.contains("It can't be done in fewer!")
@@ -191,7 +211,7 @@ test "a typed roll is accepted just if the list offered it" (
     })
 
     moves = session.current.game.moves
-    _ = session.answer("{Char(letter)} {spot}")
+    _ = session.say("{Char(letter)} {spot}")
     expect session.current.game.moves == if is_offered { moves + 1 } else { moves }
   }
 }
@@ -216,7 +236,7 @@ test "every reply shows the game, and undo retraces it, in random play of a rand
 
 test "help explains every command" {
   var session = Session(1, has_color: false)
-  reply = session.answer("help") else panic("it quit")
+  reply = session.say("help")
   word =
     each("wait", "hint", "hint b", "undo", "rescue", "restart", "next", "levels", "look", "quit")
   expect reply.contains("\n  {word} ")
@@ -227,34 +247,23 @@ test "help says that undo can bring back a game" {
     .has("  undo     take back a move, or bring back a game that you've just left")
 }
 
-// Types each of the lines, which have commas between them, and returns the last reply.
-fn Session.say(edit self, lines: Str) -> Text {
-  var reply = ""
-  for line in lines.split(',') { reply = @answer(line) else panic("it quit") }
-  reply
-}
-
-fn warning_of(moves: Str) -> Text {
-  "This level can't be won from here. Type rescue to take back {moves}."
-}
-
 test "a lost position is drawn with a warning, and play goes on" {
   var session = Session(7, has_color: false)
   start = session.scene()
   expect session.say("wait").ends_with("  C rolls to 1-2 4\n{warning_of("1 move")}")
   expect session.say("a 2").ends_with("  B rolls to 1-6\n{warning_of("2 moves")}")
   expect session.say("a") == "A rolls to 2 4-6."
-  expect session.say("a 1,undo").ends_with(warning_of("1 move"))
+  expect session.say("a 1; undo").ends_with(warning_of("1 move"))
   expect session.say("look").ends_with(warning_of("1 move"))
   expect session.say("rescue") == "The move is taken back.\n\n{start}"
   expect session.say("rescue") == "This level can still be won."
-  expect session.say("wait,RESCUE") == "The move is taken back.\n\n{start}"
+  expect session.say("wait; RESCUE") == "The move is taken back.\n\n{start}"
 }
 
 test "rescue stops at the last position that can be won, and earlier moves can still be undone" {
   var session = Session(6, has_color: false)
-  second = session.say("a 4,a 1,look")
-  third = session.say("a 4,look")
+  second = session.say("a 4; a 1; look")
+  third = session.say("a 4; look")
   expect session.say("b 3").ends_with(warning_of("1 move"))
   expect session.say("c 3").ends_with(warning_of("2 moves"))
   expect session.say("rescue") == "2 moves are taken back.\n\n{third}"
@@ -264,23 +273,29 @@ test "rescue stops at the last position that can be won, and earlier moves can s
 test "a hint names a roll, a pop or a wait, and compares the win with par" {
   (lines, reply) = each(
     ("HINT", "Try a 6. You can win in 3 more moves, at par."),
-    ("a 6,hint", "Try b 6. You can win in 2 more moves, at par."),
-    ("a 6,b 6,hint", "Try c 6. You can win in 1 more move, at par."),
-    ("a 3,hint", "Try a 6. You can win in 3 more moves, 1 over par."),
-    ("a 3,c 1,hint", "Try b 1. You can win in 6 more moves, 5 over par."),
-    ("level 5,a 3,hint", "Try b 1, and let it pop. You can win in 12 more moves, at par."),
-    ("level 5,a 2,a 4,b 1,f 2,c 2,d 5,hint", "Try d 4. You can win in 8 more moves, 1 over par."),
+    ("a 6; hint", "Try b 6. You can win in 2 more moves, at par."),
+    ("a 6; b 6; hint", "Try c 6. You can win in 1 more move, at par."),
+    ("a 3; hint", "Try a 6. You can win in 3 more moves, 1 over par."),
+    ("a 3; c 1; hint", "Try b 1. You can win in 6 more moves, 5 over par."),
+    ("level 5; a 3; hint", "Try b 1, and let it pop. You can win in 12 more moves, at par."),
     (
-      "level 6,a 4,a 1,a 4,b 3,c 3,rescue,hint",
+      "level 5; a 2; a 4; b 1; f 2; c 2; d 5; hint",
+      "Try d 4. You can win in 8 more moves, 1 over par.",
+    ),
+    (
+      "level 6; a 4; a 1; a 4; b 3; c 3; rescue; hint",
       "Try a 5. You can win in 35 more moves, 24 over par.",
     ),
-    ("level 6,a 4,a 1,a 6,b 4,c 4,hint", "Try wait. You can win in 33 more moves, 24 over par."),
     (
-      "level 6,a 4,a 1,a 6,b 4,c 4,wait,hint",
+      "level 6; a 4; a 1; a 6; b 4; c 4; hint",
+      "Try wait. You can win in 33 more moves, 24 over par.",
+    ),
+    (
+      "level 6; a 4; a 1; a 6; b 4; c 4; wait; hint",
       "Try a 3. You can win in 32 more moves, 24 over par.",
     ),
-    ("level 7,wait,hint", "This level can't be won from here. Type rescue to take back 1 move."),
-    ("level 7,wait,rescue,hint", "Try a 2. You can win in 22 more moves, at par."),
+    ("level 7; wait; hint", warning_of("1 move")),
+    ("level 7; wait; rescue; hint", "Try a 2. You can win in 22 more moves, at par."),
   )
 
   var session = Session(1, has_color: false)
@@ -290,23 +305,23 @@ test "a hint names a roll, a pop or a wait, and compares the win with par" {
 test "a hint for a bubble names its roll, and is worded like any hint" {
   (lines, reply) = each(
     ("hint b", "Try b 6. You can win in 3 more moves, at par."),
-    ("hint b,HINT A", "Try a 6. You can win in 3 more moves, at par."),
-    ("hint b,hint", "Try a 6. You can win in 3 more moves, at par."),
-    ("a 6,hint b", "Try b 6. You can win in 2 more moves, at par."),
-    ("a 6,b 6,c 6,undo,hint c", "Try c 6. You can win in 1 more move, at par."),
-    ("level 2,hint d", "Try d 4. You can win in 9 more moves, at par."),
-    ("level 2,hint b", "Try b 6. You can win in 9 more moves, at par."),
-    ("level 2,a 4,a 5,hint d", "Try d 6. You can win in 8 more moves, 1 over par."),
-    ("level 2,a 4,a 5,hint b", "Try b 6. You can win in 8 more moves, 1 over par."),
-    ("level 5,a 3,hint b", "Try b 1, and let it pop. You can win in 12 more moves, at par."),
-    ("level 5,a 3,hint f", "Try f 2. You can win in 12 more moves, at par."),
-    ("level 5,a 3,b 1,f 2,hint d", "Try d 3. You can win in 10 more moves, at par."),
+    ("hint b; HINT A", "Try a 6. You can win in 3 more moves, at par."),
+    ("hint b; hint", "Try a 6. You can win in 3 more moves, at par."),
+    ("a 6; hint b", "Try b 6. You can win in 2 more moves, at par."),
+    ("a 6; b 6; c 6; undo; hint c", "Try c 6. You can win in 1 more move, at par."),
+    ("level 2; hint d", "Try d 4. You can win in 9 more moves, at par."),
+    ("level 2; hint b", "Try b 6. You can win in 9 more moves, at par."),
+    ("level 2; a 4; a 5; hint d", "Try d 6. You can win in 8 more moves, 1 over par."),
+    ("level 2; a 4; a 5; hint b", "Try b 6. You can win in 8 more moves, 1 over par."),
+    ("level 5; a 3; hint b", "Try b 1, and let it pop. You can win in 12 more moves, at par."),
+    ("level 5; a 3; hint f", "Try f 2. You can win in 12 more moves, at par."),
+    ("level 5; a 3; b 1; f 2; hint d", "Try d 3. You can win in 10 more moves, at par."),
     (
-      "level 5,a 3,b 1,f 2,hint c",
+      "level 5; a 3; b 1; f 2; hint c",
       "Try c 2, and let it pop. You can win in 10 more moves, at par.",
     ),
-    ("level 7,hint c", "Try c 2. You can win in 22 more moves, at par."),
-    ("level 7,wait,rescue,hint b", "Try b 2. You can win in 22 more moves, at par."),
+    ("level 7; hint c", "Try c 2. You can win in 22 more moves, at par."),
+    ("level 7; wait; rescue; hint b", "Try b 2. You can win in 22 more moves, at par."),
   )
 
   var session = Session(1, has_color: false)
@@ -315,22 +330,26 @@ test "a hint for a bubble names its roll, and is worded like any hint" {
 
 test "a hint for a bubble that's refused gets the first answer that fits, and changes nothing" {
   (lines, line, reply) = each(
-    ("a 6,b 6,c 6", "hint a", "The snail has eaten all the food here. Try next, undo or restart."),
-    ("a 6,b 6,c 6", "hint q", "The snail has eaten all the food here. Try next, undo or restart."),
+    (
+      "a 6; b 6; c 6",
+      "hint a",
+      "The snail has eaten all the food here. Try next, undo or restart.",
+    ),
+    (
+      "a 6; b 6; c 6",
+      "hint q",
+      "The snail has eaten all the food here. Try next, undo or restart.",
+    ),
     ("level 2", "hint q", "There's no bubble Q."),
     ("a 6", "hint d", "There's no bubble D."),
     ("level 5", "hint f", "There's no bubble F."),
-    ("level 5,a 3,b 1", "hint b", "There's no bubble B."),
-    ("level 7,wait", "hint q", "There's no bubble Q."),
-    (
-      "level 7,wait",
-      "hint a",
-      "This level can't be won from here. Type rescue to take back 1 move.",
-    ),
+    ("level 5; a 3; b 1", "hint b", "There's no bubble B."),
+    ("level 7; wait", "hint q", "There's no bubble Q."),
+    ("level 7; wait", "hint a", warning_of("1 move")),
     ("a 6", "hint c", "There's no hint for C. Try hint by itself."),
-    ("a 6,b 6", "hint a", "There's no hint for A. Try hint by itself."),
+    ("a 6; b 6", "hint a", "There's no hint for A. Try hint by itself."),
     ("level 2", "hint c", "There's no hint for C. Try hint by itself."),
-    ("level 5,a 3", "hint a", "There's no hint for A. Try hint by itself."),
+    ("level 5; a 3", "hint a", "There's no hint for A. Try hint by itself."),
   )
 
   var session = Session(1, has_color: false)
@@ -342,14 +361,14 @@ test "a hint for a bubble that's refused gets the first answer that fits, and ch
 
 test "a bubble gets no hint if it can win, but another play is shorter" {
   var session = Session(1, has_color: false)
-  expect session.say("a 6,hint") == "Try b 6. You can win in 2 more moves, at par."
+  expect session.say("a 6; hint") == "Try b 6. You can win in 2 more moves, at par."
   expect session.say("hint a") == "There's no hint for A. Try hint by itself."
-  expect session.say("a 3,hint").ends_with(" over par.")
+  expect session.say("a 3; hint").ends_with(" over par.")
 }
 
 test "no bubble gets a hint if only waiting is best" {
   var session = Session(6, has_color: false)
-  _ = session.say("a 4,a 1,a 6,b 4,c 4")
+  _ = session.say("a 4; a 1; a 6; b 4; c 4")
   for name in session.current.game.raft.bubbles.map(bubble => bubble.name) {
     expect session.say("hint {name}") == "There's no hint for {name}. Try hint by itself."
   }
@@ -359,92 +378,94 @@ test "no bubble gets a hint if only waiting is best" {
 
 test "a win shows how many different hints were given since the level started" {
   (lines, count) = each(
-    ("HINT,look,a 1,undo,rescue,hint,a 6,hint,b 6,hint,c 6", "Hints used: 3\n"),
-    ("hint,a 3,hint,undo,hint,a 6,b 6,c 6", "Hints used: 3\n"),
-    ("hint,wait,undo,hint,a 6,b 6,c 6", "Hints used: 2\n"),
-    ("hint,a,help,levels,level 8,jump,hint,a 6,b 6,c 6,hint,look", "Hints used: 1\n"),
-    ("a 6,b 6,c 6,undo,hint,c 6", "Hints used: 1\n"),
-    ("hint b,HINT A,hint,Hint  B,a 6,hint b,b 6,hint a,c 6", "Hints used: 2\n"),
-    ("a 6,hint c,hint d,b 6,hint a,c 6", ""),
-    ("a 6,hint c,hint d,b 6,hint a,c 6,undo,hint c,undo,hint b,b 6,c 6", "Hints used: 2\n"),
-    ("a 6,hint c,hint b,hint c,hint,b 6,c 6", "Hints used: 1\n"),
-    ("hint,restart,hint,a 6,b 6,c 6", "Hints used: 1\n"),
-    ("hint,a 3,hint,undo,hint,a 6,b 6,c 6,restart,a 6,b 6,c 6", ""),
-    ("hint,next,hint,level 1,a 6,b 6,c 6", ""),
+    ("HINT; look; a 1; undo; rescue; hint; a 6; hint; b 6; hint; c 6", "Hints used: 3\n"),
+    ("hint; a 3; hint; undo; hint; a 6; b 6; c 6", "Hints used: 3\n"),
+    ("hint; wait; undo; hint; a 6; b 6; c 6", "Hints used: 2\n"),
+    ("hint; a; help; levels; level 8; jump; hint; a 6; b 6; c 6; hint; look", "Hints used: 1\n"),
+    ("a 6; b 6; c 6; undo; hint; c 6", "Hints used: 1\n"),
+    ("hint b; HINT A; hint; Hint  B; a 6; hint b; b 6; hint a; c 6", "Hints used: 2\n"),
+    ("a 6; hint c; hint d; b 6; hint a; c 6", ""),
+    (
+      "a 6; hint c; hint d; b 6; hint a; c 6; undo; hint c; undo; hint b; b 6; c 6",
+      "Hints used: 2\n",
+    ),
+    ("a 6; hint c; hint b; hint c; hint; b 6; c 6", "Hints used: 1\n"),
+    ("hint; restart; hint; a 6; b 6; c 6", "Hints used: 1\n"),
+    ("hint; a 3; hint; undo; hint; a 6; b 6; c 6; restart; a 6; b 6; c 6", ""),
+    ("hint; next; hint; level 1; a 6; b 6; c 6", ""),
   )
 
   var session = Session(1, has_color: false)
-  expect session.say(lines)
-    .ends_with("It can't be done in fewer!\n{count}Type next to go on, or restart to try again.")
+  expect session.say(lines).ends_with(win_at_par(count))
 }
 
 test "warnings and rescues are free, and give no hint back" {
   var session = Session(7, has_color: false)
-  _ = session.say("hint,wait,hint,rescue")
+  _ = session.say("hint; wait; hint; rescue")
   expect session.current.hints_used == 1
   _ = session.say("hint")
   expect session.current.hints_used == 2
 }
 
-fn welcome_back(number: Int, scene: Str) -> Text {
-  "You're back in level {number}, where you left off.\n\n{scene}"
-}
-
 test "undo brings back a game that was left, once, and then takes back its moves" {
   var session = Session(1, has_color: false)
   start = session.scene()
-  left = session.say("a 6,look")
-  _ = session.say(each("restart", "next", "level 3", "level 1", "next,next"))
-  _ = session.say(each("look", "hint,hint b,level 9,a 99,a 1,a,jump,rescue,help,levels,restart"))
+  left = session.say("a 6; look")
+  _ = session.say(each("restart", "next", "level 3", "level 1", "next; next"))
+  _ = session.say(
+    each("look", "hint; hint b; level 9; a 99; a 1; a; jump; rescue; help; levels; restart")
+  )
   expect session.say("undo") == welcome_back(1, left)
   expect session.say("undo") == "The move is taken back.\n\n{start}"
-  expect session.say(each("undo", "next,undo")) == "There's no move to take back."
+  expect session.say(each("undo", "next; undo")) == "There's no move to take back."
 }
 
 test "a lost game comes back with its warning, and can then be rescued" {
   var session = Session(7, has_color: false)
   start = session.scene()
-  left = session.say("wait,a 2,look")
+  left = session.say("wait; a 2; look")
   expect left.ends_with(warning_of("2 moves"))
-  expect session.say("restart,rescue") == "This level can still be won."
-  expect session.say("next,undo") == welcome_back(7, left)
-  expect session.say("level 3,undo") == welcome_back(7, left)
+  expect session.say("restart; rescue") == "This level can still be won."
+  expect session.say("next; undo") == welcome_back(7, left)
+  expect session.say("level 3; undo") == welcome_back(7, left)
   expect session.say("rescue") == "2 moves are taken back.\n\n{start}"
   expect session.say("undo") == "There's no move to take back."
 }
 
 test "a game comes back with its own hints, and with whether asking again would count" {
   (lines, count) = each(
-    ("hint,a 6,hint,next,next,hint,level 9,a 99,rescue,restart,undo,hint", "Hints used: 2\n"),
-    ("hint,a 6,next,hint,undo,hint", "Hints used: 2\n"),
-    ("a 6,restart,hint,undo", ""),
+    (
+      "hint; a 6; hint; next; next; hint; level 9; a 99; rescue; restart; undo; hint",
+      "Hints used: 2\n",
+    ),
+    ("hint; a 6; next; hint; undo; hint", "Hints used: 2\n"),
+    ("a 6; restart; hint; undo", ""),
   )
 
   var session = Session(1, has_color: false)
-  expect session.say("{lines},b 6,c 6")
-    .ends_with("It can't be done in fewer!\n{count}Type next to go on, or restart to try again.")
+  expect session.say("{lines}; b 6; c 6").ends_with(win_at_par(count))
 }
 
 test "a game doesn't come back if it had no move or was won, or after another move" {
   lines = each(
-    "hint,next",
-    "a 6,undo,restart",
-    "a 6,b 6,c 6,next",
-    "a 6,level 2,wait,undo",
-    "level 2,a 4,restart,a 4,undo",
-    "a 6,next,wait,undo,restart",
-    "a 3,restart,a 6,b 6,c 6,next",
+    "hint; next",
+    "a 6; undo; restart",
+    "a 6; b 6; c 6; next",
+    "a 6; level 2; wait; undo",
+    "level 2; a 4; restart; a 4; undo",
+    "a 6; next; wait; undo; restart",
+    "a 3; restart; a 6; b 6; c 6; next",
   )
 
   var session = Session(1, has_color: false)
-  expect session.say("{lines},undo") == "There's no move to take back."
+  expect session.say("{lines}; undo") == "There's no move to take back."
 }
 
 test "a bubble eats where it stops, and not as it rolls past" {
   var session = Session(7, has_color: false)
   past = session.say("a 4")
   expect past.starts_with("A rolls 4 cells.\n\n") and past.contains("Food left: 4")
-  expect session.say("undo,a 5")
+  expect session.say("undo; a 5")
     .starts_with("A rolls 3 cells.\nThe snail eats, and blows bubble E.\n\n")
 }
 
@@ -456,9 +477,9 @@ test "help says when the snail eats" {
 
 test "a roll that ends as a hint's pop does is just that roll, whether it pops or not" {
   (lines, line, roll) = each(
-    ("level 5,a 3,hint b", "b 1, and let it pop", "b 1"),
-    ("level 5,a 3", "B1!,  AND let it  POP", "b 1"),
-    ("level 5,a 3", "f to 1, and let it pop", "f 1"),
+    ("level 5; a 3; hint b", "b 1, and let it pop", "b 1"),
+    ("level 5; a 3", "B1!,  AND let it  POP", "b 1"),
+    ("level 5; a 3", "f to 1, and let it pop", "f 1"),
     ("look", "a 6, and let it pop", "a 6"),
     ("look", "a 1, and let it pop", "a 1"),
   )
@@ -466,7 +487,7 @@ test "a roll that ends as a hint's pop does is just that roll, whether it pops o
   var session = Session(1, has_color: false)
   _ = session.say(lines)
   var plain = copy session
-  expect session.answer(line) == plain.answer(roll)
+  expect session.say(line) == plain.say(roll)
   expect session == plain
 }
 
