@@ -1,3 +1,4 @@
+// Types lines into a session, and reads the replies. The tests are grouped by rule.
 import random
 import ./chart
 import ./model
@@ -18,6 +19,13 @@ fn playing(picture: Str, number: LevelNumber = 1) -> Session {
 //  (B)-@C@-(D)  5  ###  .
 //     6   7   8   .   .   .
 const cove = ". . . W . .\n o . . . . ↙\no o o . # .\n . . . . . ."
+
+// The level's sea is swapped for one that's won in a single wait.
+fn won(number: LevelNumber) -> Session {
+  var session = playing("o o o . ←", number)
+  _ = session.say("wait")
+  session
+}
 
 // Types each of the lines, which have semicolons between them, and returns the last reply.
 fn Session.say(edit self, lines: Str) -> Text {
@@ -41,6 +49,8 @@ fn win_at_par(hints: Str) -> Text {
   "It can't be done in fewer!\n{hints}Type next to go on, or restart to try again."
 }
 
+// ---- Rolls and waits ----
+
 test "a refused move gets its reason, and changes nothing" {
   (line, reply) = each(
     ("c 3", "C can't go to 3: the raft would come apart without it."),
@@ -58,6 +68,11 @@ test "a refused move gets its reason, and changes nothing" {
   expect session.scene() == playing(cove).scene()
 }
 
+test "a bubble that's walled in says so" {
+  var session = playing("o o o . . ←")
+  expect session.say("a") == "A can't move: it has no room to roll."
+}
+
 test "the fourth bubble can pop, but the third can't" {
   var session = playing(cove)
   expect session.say("a") == "A rolls to 3, or pops at 4."
@@ -67,10 +82,38 @@ test "the fourth bubble can pop, but the third can't" {
     == "B can't go to 3: it would pop, and the snail needs 3 bubbles to float."
 }
 
-test "a bubble that's walled in says so" {
-  var session = playing("o o o . . ←")
-  expect session.say("a") == "A can't move: it has no room to roll."
+test "a bubble eats where it stops, and not as it rolls past" {
+  var session = Session(7, has_color: false)
+  past = session.say("a 4")
+  expect past.starts_with("A rolls 4 cells.\n\n") and past.contains("Food left: 4")
+  expect session.say("undo; a 5")
+    .starts_with("A rolls 3 cells.\nThe snail eats, and blows bubble E.\n\n")
 }
+
+type Letter = u8 where 'A' <= it <= 'H'
+type Spot = Int where 0 <= it <= 14
+
+test "a typed roll is accepted just if the list offered it" (
+  number: LevelNumber,
+  tries: List<(Letter, Spot)>,
+) {
+  var session = Session(number, has_color: false)
+  for (letter, spot) in tries {
+    offer = session.scene().lines().first_where(line => line.starts_with("  {Char(letter)} "))
+    is_offered = (offer else "").replace(",", "").words().any(word => {
+      (low, high) = word.cut('-')
+      low.to_int() is some(first)
+        and (high else low).to_int() is some(last)
+        and first <= spot <= last
+    })
+
+    moves = session.current.game.moves
+    _ = session.say("{Char(letter)} {spot}")
+    expect session.current.game.moves == if is_offered { moves + 1 } else { moves }
+  }
+}
+
+// ---- Winning ----
 
 test "waiting counts as a move, and nothing moves once the food is gone" {
   var session = playing("o o o . . . . ←")
@@ -84,67 +127,33 @@ test "waiting counts as a move, and nothing moves once the food is gone" {
   expect session.current.game.moves == 4
 }
 
-// The level's sea is swapped for one that's won in a single wait.
-fn won(number: LevelNumber) -> Session {
-  var session = playing("o o o . ←", number)
-  _ = session.say("wait")
-  session
-}
-
 test "once the last level is won, the player isn't sent on to the next" {
   var session = won(levels.size)
   expect session.say(each("wait", "a 1", "a", "hint", "hint a", "hint q", "rescue"))
     == "The snail has eaten all the food here. Try levels, undo or restart."
 }
 
-// Returns the commands that a reply tells the player to type or to try.
-fn suggestions(reply: Str) -> List<Text> {
-  var found = List<Text>()
-  for sentence in reply.lower_ascii().replace(",", "").split('.') {
-    words = sentence.words().list()
-    at = words.find_where(word => word == "type" or word == "try") else continue
-    for word in words[at..] {
-      if word.size > 1 and command.parse(word) is not none { found.push(word) }
-    }
-  }
-
-  found
-}
-
-const sample_lines =
-  "a 7; a 99; a; z; wait; hint; undo; rescue; restart; next; level 0; levels; look; help; jump"
-
-test "every command that the game suggests works, on any level, before and after it's won" {
+test "typing the solver's moves wins each level in par, on lines that fit in 80 columns" {
   set_time_limit(120s)
-  number = each(1..=levels.size)
-  start = if each(false, true) { won(number) } else { Session(number, has_color: false) }
-  var tried = 0
-  for line in sample_lines.split_text("; ") {
-    var session = copy start
-    for word in suggestions(session.say(line)) {
-      var follower = copy session
-      reply = follower.say(word)
-
-      // A command that works shows a scene or a list, and a refusal is a single line.
-      expect reply.contains("\n")
-      tried += 1
+  var session = Session(each(1..=levels.size), has_color: false)
+  var transcript = "{session.greeting()}\n{wording.help}\n"
+  for move in solver.solve(session.current.game) else panic("it can't be won") {
+    line = match move {
+      :wait => "wait"
+      :roll(from, to) => {
+        bubble = session.current.game.raft.bubbles[solver.bubble_at(session.current.game, from)]
+        "{bubble.name} {view.spot_number(view.spots(session.current.game), to)}"
+      }
     }
+
+    transcript += "{session.say(line)}\n"
   }
 
-  expect tried > 0
+  expect transcript.contains("It can't be done in fewer!")
+  expect transcript.lines().all(line => line.char_count() <= 80)
 }
 
-test "undo takes back a pop, a wait and the count, and skips refused moves" {
-  var session = playing(cove)
-  start = session.scene()
-  _ = session.say("a 4")
-  popped = session.scene()
-  _ = session.say("wait; c 1; undo")
-  expect session.scene() == popped
-  _ = session.say("undo")
-  expect session.scene() == start
-  expect session.say("undo") == "There's no move to take back."
-}
+// ---- Choosing a level ----
 
 test "a level starts afresh, with no moves" {
   (line, heading) = each(
@@ -173,79 +182,63 @@ test "there are no levels but those that are listed" {
   expect session.say("next") == "This is the last level. Type levels to choose another."
 }
 
-test "typing the solver's moves wins each level in par, on lines that fit in 80 columns" {
-  set_time_limit(120s)
-  var session = Session(each(1..=levels.size), has_color: false)
-  var transcript = "{session.greeting()}\n{wording.help}\n"
-  for move in solver.solve(session.current.game) else panic("it can't be won") {
-    line = match move {
-      :wait => "wait"
-      :roll(from, to) => {
-        bubble = session.current.game.raft.bubbles[solver.bubble_at(session.current.game, from)]
-        "{bubble.name} {view.spot_number(view.spots(session.current.game), to)}"
-      }
-    }
+// ---- Undo ----
 
-    transcript += "{session.say(line)}\n"
-  }
-
-  expect transcript.contains("It can't be done in fewer!")
-  expect transcript.lines().all(line => line.char_count() <= 80)
+test "undo takes back a pop, a wait and the count, and skips refused moves" {
+  var session = playing(cove)
+  start = session.scene()
+  _ = session.say("a 4")
+  popped = session.scene()
+  _ = session.say("wait; c 1; undo")
+  expect session.scene() == popped
+  _ = session.say("undo")
+  expect session.scene() == start
+  expect session.say("undo") == "There's no move to take back."
 }
 
-type Letter = u8 where 'A' <= it <= 'H'
-type Spot = Int where 0 <= it <= 14
+// ---- Bringing back a game that was left ----
 
-test "a typed roll is accepted just if the list offered it" (
-  number: LevelNumber,
-  tries: List<(Letter, Spot)>,
-) {
-  var session = Session(number, has_color: false)
-  for (letter, spot) in tries {
-    offer = session.scene().lines().first_where(line => line.starts_with("  {Char(letter)} "))
-    is_offered = (offer else "").replace(",", "").words().any(word => {
-      (low, high) = word.cut('-')
-      low.to_int() is some(first)
-        and (high else low).to_int() is some(last)
-        and first <= spot <= last
-    })
-
-    moves = session.current.game.moves
-    _ = session.say("{Char(letter)} {spot}")
-    expect session.current.game.moves == if is_offered { moves + 1 } else { moves }
-  }
-}
-
-test "every reply shows the game, and undo retraces it, in random play of a level" (
-  number: LevelNumber,
-  seed: u64,
-) {
-  set_time_limit(120s)
-  var rng = random.new(seed)
-  play.play_at_random(Session(number, has_color: false), number, level(number).start(), edit rng)
-}
-
-// These seas are crowded, so there are far more pops, meals and wins to take back.
-test "every reply shows the game, and undo retraces it, in random play of a random sea" (
-  seed: u64,
-) {
-  var rng = random.new(seed)
-  game = model.random_game(edit rng)
-  play.play_at_random(with_game(1, game), 1, game, edit rng)
-}
-
-test "help explains every command" {
+test "undo brings back a game that was left, once, and then takes back its moves" {
   var session = Session(1, has_color: false)
-  reply = session.say("help")
-  word =
-    each("wait", "hint", "hint b", "undo", "rescue", "restart", "next", "levels", "look", "quit")
-  expect reply.contains("\n  {word} ")
+  start = session.scene()
+  left = session.say("a 6; look")
+  _ = session.say(each("restart", "next", "level 3", "level 1", "next; next"))
+  _ = session.say(
+    each("look", "hint; hint b; level 9; a 99; a 1; a; jump; rescue; help; levels; restart")
+  )
+  expect session.say("undo") == welcome_back(1, left)
+  expect session.say("undo") == "The move is taken back.\n\n{start}"
+  expect session.say(each("undo", "next; undo")) == "There's no move to take back."
 }
 
-test "help says that undo can bring back a game" {
-  expect wording.help.lines()
-    .has("  undo     take back a move, or bring back a game that you've just left")
+test "a lost game comes back with its warning, and can then be rescued" {
+  var session = Session(7, has_color: false)
+  start = session.scene()
+  left = session.say("wait; a 2; look")
+  expect left.ends_with(warning_of("2 moves"))
+  expect session.say("restart; rescue") == "This level can still be won."
+  expect session.say("next; undo") == welcome_back(7, left)
+  expect session.say("level 3; undo") == welcome_back(7, left)
+  expect session.say("rescue") == "2 moves are taken back.\n\n{start}"
+  expect session.say("undo") == "There's no move to take back."
 }
+
+test "a game doesn't come back if it had no move or was won, or after another move" {
+  lines = each(
+    "hint; next",
+    "a 6; undo; restart",
+    "a 6; b 6; c 6; next",
+    "a 6; level 2; wait; undo",
+    "level 2; a 4; restart; a 4; undo",
+    "a 6; next; wait; undo; restart",
+    "a 3; restart; a 6; b 6; c 6; next",
+  )
+
+  var session = Session(1, has_color: false)
+  expect session.say("{lines}; undo") == "There's no move to take back."
+}
+
+// ---- The warning and rescue ----
 
 test "a lost position is drawn with a warning, and play goes on" {
   var session = Session(7, has_color: false)
@@ -269,6 +262,8 @@ test "rescue stops at the last position that can be won, and earlier moves can s
   expect session.say("rescue") == "2 moves are taken back.\n\n{third}"
   expect session.say("undo") == "The move is taken back.\n\n{second}"
 }
+
+// ---- What a hint says ----
 
 test "a hint names a roll, a pop or a wait, and compares the win with par" {
   (lines, reply) = each(
@@ -376,104 +371,7 @@ test "no bubble gets a hint if only waiting is best" {
   expect session.say("hint").starts_with("Try wait.")
 }
 
-test "a win shows how many different hints were given since the level started" {
-  (lines, count) = each(
-    ("HINT; look; a 1; undo; rescue; hint; a 6; hint; b 6; hint; c 6", "Hints used: 3\n"),
-    ("hint; a 3; hint; undo; hint; a 6; b 6; c 6", "Hints used: 3\n"),
-    ("hint; wait; undo; hint; a 6; b 6; c 6", "Hints used: 2\n"),
-    ("hint; a; help; levels; level 8; jump; hint; a 6; b 6; c 6; hint; look", "Hints used: 1\n"),
-    ("a 6; b 6; c 6; undo; hint; c 6", "Hints used: 1\n"),
-    ("hint b; HINT A; hint; Hint  B; a 6; hint b; b 6; hint a; c 6", "Hints used: 2\n"),
-    ("a 6; hint c; hint d; b 6; hint a; c 6", ""),
-    (
-      "a 6; hint c; hint d; b 6; hint a; c 6; undo; hint c; undo; hint b; b 6; c 6",
-      "Hints used: 2\n",
-    ),
-    ("a 6; hint c; hint b; hint c; hint; b 6; c 6", "Hints used: 1\n"),
-    ("hint; restart; hint; a 6; b 6; c 6", "Hints used: 1\n"),
-    ("hint; a 3; hint; undo; hint; a 6; b 6; c 6; restart; a 6; b 6; c 6", ""),
-    ("hint; next; hint; level 1; a 6; b 6; c 6", ""),
-  )
-
-  var session = Session(1, has_color: false)
-  expect session.say(lines).ends_with(win_at_par(count))
-}
-
-test "warnings and rescues are free, and give no hint back" {
-  var session = Session(7, has_color: false)
-  _ = session.say("hint; wait; hint; rescue")
-  expect session.current.hints_used == 1
-  _ = session.say("hint")
-  expect session.current.hints_used == 2
-}
-
-test "undo brings back a game that was left, once, and then takes back its moves" {
-  var session = Session(1, has_color: false)
-  start = session.scene()
-  left = session.say("a 6; look")
-  _ = session.say(each("restart", "next", "level 3", "level 1", "next; next"))
-  _ = session.say(
-    each("look", "hint; hint b; level 9; a 99; a 1; a; jump; rescue; help; levels; restart")
-  )
-  expect session.say("undo") == welcome_back(1, left)
-  expect session.say("undo") == "The move is taken back.\n\n{start}"
-  expect session.say(each("undo", "next; undo")) == "There's no move to take back."
-}
-
-test "a lost game comes back with its warning, and can then be rescued" {
-  var session = Session(7, has_color: false)
-  start = session.scene()
-  left = session.say("wait; a 2; look")
-  expect left.ends_with(warning_of("2 moves"))
-  expect session.say("restart; rescue") == "This level can still be won."
-  expect session.say("next; undo") == welcome_back(7, left)
-  expect session.say("level 3; undo") == welcome_back(7, left)
-  expect session.say("rescue") == "2 moves are taken back.\n\n{start}"
-  expect session.say("undo") == "There's no move to take back."
-}
-
-test "a game comes back with its own hints, and with whether asking again would count" {
-  (lines, count) = each(
-    (
-      "hint; a 6; hint; next; next; hint; level 9; a 99; rescue; restart; undo; hint",
-      "Hints used: 2\n",
-    ),
-    ("hint; a 6; next; hint; undo; hint", "Hints used: 2\n"),
-    ("a 6; restart; hint; undo", ""),
-  )
-
-  var session = Session(1, has_color: false)
-  expect session.say("{lines}; b 6; c 6").ends_with(win_at_par(count))
-}
-
-test "a game doesn't come back if it had no move or was won, or after another move" {
-  lines = each(
-    "hint; next",
-    "a 6; undo; restart",
-    "a 6; b 6; c 6; next",
-    "a 6; level 2; wait; undo",
-    "level 2; a 4; restart; a 4; undo",
-    "a 6; next; wait; undo; restart",
-    "a 3; restart; a 6; b 6; c 6; next",
-  )
-
-  var session = Session(1, has_color: false)
-  expect session.say("{lines}; undo") == "There's no move to take back."
-}
-
-test "a bubble eats where it stops, and not as it rolls past" {
-  var session = Session(7, has_color: false)
-  past = session.say("a 4")
-  expect past.starts_with("A rolls 4 cells.\n\n") and past.contains("Food left: 4")
-  expect session.say("undo; a 5")
-    .starts_with("A rolls 3 cells.\nThe snail eats, and blows bubble E.\n\n")
-}
-
-test "help says when the snail eats" {
-  var session = Session(1, has_color: false)
-  rule = "The snail only eats once the bubble has stopped, and not as it rolls past."
-  expect session.say("help").contains("needs 3 to float.\n{rule}\n\n")
-}
+// ---- Typing a hint back ----
 
 test "a roll that ends as a hint's pop does is just that roll, whether it pops or not" {
   (lines, line, roll) = each(
@@ -506,4 +404,129 @@ test "in every position of every level, a hint's words for any move are read as 
       }
     }
   })
+}
+
+// ---- Counting hints ----
+
+test "a win shows how many different hints were given since the level started" {
+  (lines, count) = each(
+    ("HINT; look; a 1; undo; rescue; hint; a 6; hint; b 6; hint; c 6", "Hints used: 3\n"),
+    ("hint; a 3; hint; undo; hint; a 6; b 6; c 6", "Hints used: 3\n"),
+    ("hint; wait; undo; hint; a 6; b 6; c 6", "Hints used: 2\n"),
+    ("hint; a; help; levels; level 8; jump; hint; a 6; b 6; c 6; hint; look", "Hints used: 1\n"),
+    ("a 6; b 6; c 6; undo; hint; c 6", "Hints used: 1\n"),
+    ("hint b; HINT A; hint; Hint  B; a 6; hint b; b 6; hint a; c 6", "Hints used: 2\n"),
+    ("a 6; hint c; hint d; b 6; hint a; c 6", ""),
+    (
+      "a 6; hint c; hint d; b 6; hint a; c 6; undo; hint c; undo; hint b; b 6; c 6",
+      "Hints used: 2\n",
+    ),
+    ("a 6; hint c; hint b; hint c; hint; b 6; c 6", "Hints used: 1\n"),
+    ("hint; restart; hint; a 6; b 6; c 6", "Hints used: 1\n"),
+    ("hint; a 3; hint; undo; hint; a 6; b 6; c 6; restart; a 6; b 6; c 6", ""),
+    ("hint; next; hint; level 1; a 6; b 6; c 6", ""),
+  )
+
+  var session = Session(1, has_color: false)
+  expect session.say(lines).ends_with(win_at_par(count))
+}
+
+test "warnings and rescues are free, and give no hint back" {
+  var session = Session(7, has_color: false)
+  _ = session.say("hint; wait; hint; rescue")
+  expect session.current.hints_used == 1
+  _ = session.say("hint")
+  expect session.current.hints_used == 2
+}
+
+test "a game comes back with its own hints, and with whether asking again would count" {
+  (lines, count) = each(
+    (
+      "hint; a 6; hint; next; next; hint; level 9; a 99; rescue; restart; undo; hint",
+      "Hints used: 2\n",
+    ),
+    ("hint; a 6; next; hint; undo; hint", "Hints used: 2\n"),
+    ("a 6; restart; hint; undo", ""),
+  )
+
+  var session = Session(1, has_color: false)
+  expect session.say("{lines}; b 6; c 6").ends_with(win_at_par(count))
+}
+
+// ---- Help, and the commands that replies suggest ----
+
+test "help explains every command" {
+  var session = Session(1, has_color: false)
+  reply = session.say("help")
+  word =
+    each("wait", "hint", "hint b", "undo", "rescue", "restart", "next", "levels", "look", "quit")
+  expect reply.contains("\n  {word} ")
+}
+
+test "help says that undo can bring back a game" {
+  expect wording.help.lines()
+    .has("  undo     take back a move, or bring back a game that you've just left")
+}
+
+test "help says when the snail eats" {
+  var session = Session(1, has_color: false)
+  rule = "The snail only eats once the bubble has stopped, and not as it rolls past."
+  expect session.say("help").contains("needs 3 to float.\n{rule}\n\n")
+}
+
+// Returns the commands that a reply tells the player to type or to try.
+fn suggestions(reply: Str) -> List<Text> {
+  var found = List<Text>()
+  for sentence in reply.lower_ascii().replace(",", "").split('.') {
+    words = sentence.words().list()
+    at = words.find_where(word => word == "type" or word == "try") else continue
+    for word in words[at..] {
+      if word.size > 1 and command.parse(word) is not none { found.push(word) }
+    }
+  }
+
+  found
+}
+
+const sample_lines =
+  "a 7; a 99; a; z; wait; hint; undo; rescue; restart; next; level 0; levels; look; help; jump"
+
+test "every command that the game suggests works, on any level, before and after it's won" {
+  set_time_limit(120s)
+  number = each(1..=levels.size)
+  start = if each(false, true) { won(number) } else { Session(number, has_color: false) }
+  var tried = 0
+  for line in sample_lines.split_text("; ") {
+    var session = copy start
+    for word in suggestions(session.say(line)) {
+      var follower = copy session
+      reply = follower.say(word)
+
+      // A command that works shows a scene or a list, and a refusal is a single line.
+      expect reply.contains("\n")
+      tried += 1
+    }
+  }
+
+  expect tried > 0
+}
+
+// ---- Random play, which tries all of these together ----
+
+test "every reply shows the game, and undo retraces it, in random play of a level" (
+  number: LevelNumber,
+  seed: u64,
+) {
+  set_time_limit(120s)
+  var rng = random.new(seed)
+  play.play_at_random(Session(number, has_color: false), number, level(number).start(), edit rng)
+}
+
+// These seas are crowded, so there are far more pops, meals and wins to take back.
+test "every reply shows the game, and undo retraces it, in random play of a random sea" (
+  seed: u64,
+) {
+  var rng = random.new(seed)
+  game = model.random_game(edit rng)
+  play.play_at_random(with_game(1, game), 1, game, edit rng)
 }
