@@ -36,7 +36,7 @@ test "words are commands, and a lone letter asks about a bubble" {
   expect parse("hInT") == :hint(none) and parse("Rescue") == :rescue
   expect parse("level 3") == :level(3)
   expect parse("w") == :ask('W')
-  expect parse("") == :look
+  expect parse("") == :look and parse("?") == :help
 }
 
 test "a hint can take one letter, and nothing else" {

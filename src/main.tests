@@ -14,6 +14,12 @@ test "it answers each line as it comes, and stops at quit" with scenarios {
   })
 }
 
+test "nothing that comes after quit is answered" with scenarios {
+  with_game(() => {
+    expect run_command("", input: "quit\nlook\n") == run_command("")
+  })
+}
+
 test "it carries on after bytes that aren't text, and stops at the end of input" with scenarios {
   with_game(() => {
     result = run_command("", input: concat([[0xff, 0], "\r\nwait"]))

@@ -36,6 +36,9 @@ fn Session.say(edit self, lines: Str) -> Text {
 
 fn first_line(reply: Str) -> Text { reply.lines()[0] }
 
+// What a reply says has happened, above its picture.
+fn event_in(reply: Str) -> Text { reply.cut_text("\n\n").0 }
+
 fn warning_of(moves: Str) -> Text {
   "This level can't be won from here. Type rescue to take back {moves}."
 }
@@ -68,6 +71,22 @@ test "a refused move gets its reason, and changes nothing" {
   expect session.scene() == playing(cove).scene()
 }
 
+test "each reason is given in the levels too, for a roll and for a lone letter" {
+  (lines, reply) = each(
+    ("a 4; c 1", "C can't go to 1: the raft would come apart without it."),
+    ("a 4; c 1; c", "C can't move: the raft would come apart without it."),
+    ("a 4; c 1; c; a", "A rolls to 3-4 6-10."),
+    ("a 3; c 1; b 1; c 1", "C can't go to 1: it has no room to roll."),
+    ("a 3; c 1; b 1; c", "C can't move: it has no room to roll."),
+    ("level 3; a 3; c 2", "C can't go to 2: it would pop, and the snail needs 3 bubbles to float."),
+    ("level 3; a 3; c 2; c 4; b 2", "B can't go to 2: the weed would pop it on the way, at 4."),
+    ("level 5; c 2; a", "A can't move: it would pop, and the snail needs 3 bubbles to float."),
+  )
+
+  var session = Session(1, has_color: false)
+  expect session.say(lines) == reply
+}
+
 test "a bubble that's walled in says so" {
   var session = playing("o o o . . ←")
   expect session.say("a") == "A can't move: it has no room to roll."
@@ -88,6 +107,26 @@ test "a bubble eats where it stops, and not as it rolls past" {
   expect past.starts_with("A rolls 4 cells.\n\n") and past.contains("Food left: 4")
   expect session.say("undo; a 5")
     .starts_with("A rolls 3 cells.\nThe snail eats, and blows bubble E.\n\n")
+}
+
+test "a move tells of its pop and of each meal, and undo takes them all back" {
+  (lines, roll, event) = each(
+    (
+      "a 4; b 3; c 5",
+      "a 3",
+      "A rolls 2 cells, touches the weed and pops!\nThe snail eats, and blows bubble F.",
+    ),
+    (
+      "a 4; a 4; b 3",
+      "c 5",
+      "C rolls 4 cells.\nThe snail eats, and blows bubble E.\nThe snail eats, and blows bubble F.",
+    ),
+  )
+
+  var session = Session(6, has_color: false)
+  earlier = session.say("{lines}; look")
+  expect event_in(session.say(roll)) == event
+  expect session.say("undo") == "The move is taken back.\n\n{earlier}"
 }
 
 type Letter = u8 where 'A' <= it <= 'H'
@@ -125,6 +164,33 @@ test "waiting counts as a move, and nothing moves once the food is gone" {
   expect first_line(session.say(each("wait", "a 1", "a", "hint", "hint a", "hint q", "rescue")))
     .starts_with("The snail has eaten all")
   expect session.current.game.moves == 4
+}
+
+test "a wait can win, and undo takes the win back" {
+  var session = Session(1, has_color: false)
+  earlier = session.say("a 4; a 7; a 9; a 5; b 4; c 5; a 5; look")
+  reply = session.say("wait")
+  expect event_in(reply) == "The snail waits.\nThe snail eats, and blows bubble D."
+  expect reply.ends_with(
+    "The snail is fed, in 8 moves. That's 5 over par.\nType next to go on, or restart to try again."
+  )
+
+  expect session.say(each("wait", "a"))
+    == "The snail has eaten all the food here. Try next, undo or restart."
+  expect session.say("undo") == "The move is taken back.\n\n{earlier}"
+}
+
+test "the last level ends in the sunset" {
+  var session = Session(7, has_color: false)
+  _ = session.say("a 2; b 3; c 4; a 7; b 5; c 4; a 4; wait; f 3; d 2; a 3")
+  expect session.say("c 3; b 5; a 3; b 6; e 8; b 7; a 7; c 6; b 6; a 8; c 7").lines().last_items(3)
+    == [
+      "Moves: 22 (par 22)   Bubbles: 4 (needs 3)   Food left: 0",
+      "The snail is fed, in 22 moves. It can't be done in fewer!",
+      "That was the last level. The snail drifts off into the sunset.",
+    ]
+  expect session.say("a 1") == "The snail has eaten all the food here. Try levels, undo or restart."
+  expect session.say("next") == "This is the last level. Type levels to choose another."
 }
 
 test "once the last level is won, the player isn't sent on to the next" {
@@ -182,6 +248,19 @@ test "there are no levels but those that are listed" {
   expect session.say("next") == "This is the last level. Type levels to choose another."
 }
 
+test "levels lists each level with its par, and so does level by itself" {
+  var session = Session(1, has_color: false)
+  expect session.say(each("levels", "level")).lines() == [
+    "  level 1  Open Water (par 3)",
+    "  level 2  The Strait (par 9)",
+    "  level 3  Sawgrass (par 12)",
+    "  level 4  The Reef (par 14)",
+    "  level 5  Traveling Light (par 13)",
+    "  level 6  The Needle's Eye (par 14)",
+    "  level 7  The Long Voyage (par 22)",
+  ]
+}
+
 // ---- Undo ----
 
 test "undo takes back a pop, a wait and the count, and skips refused moves" {
@@ -209,6 +288,15 @@ test "undo brings back a game that was left, once, and then takes back its moves
   expect session.say("undo") == welcome_back(1, left)
   expect session.say("undo") == "The move is taken back.\n\n{start}"
   expect session.say(each("undo", "next; undo")) == "There's no move to take back."
+}
+
+test "of two games that were left, only the later comes back" {
+  var session = Session(1, has_color: false)
+  start = session.say("a 6; level 2; look")
+  left = session.say("a 4; look")
+  expect session.say("level 4; undo") == welcome_back(2, left)
+  expect session.say("undo") == "The move is taken back.\n\n{start}"
+  expect session.say("undo") == "There's no move to take back."
 }
 
 test "a lost game comes back with its warning, and can then be rescued" {
@@ -387,6 +475,12 @@ test "a roll that ends as a hint's pop does is just that roll, whether it pops o
   var plain = copy session
   expect session.say(line) == plain.say(roll)
   expect session == plain
+}
+
+test "that ending's comma needs no space after it, and can't have one before it" {
+  var session = Session(1, has_color: false)
+  expect event_in(session.say("b to 6; a7,and let it pop")) == "A rolls 3 cells."
+  expect session.say("c 6 , and let it pop").starts_with("I don't understand.")
 }
 
 test "in every position of every level, a hint's words for any move are read as that move" {
