@@ -26,7 +26,7 @@ test "in every position of every level, each hint is the first move that brings 
     // A bubble's hint is its own soonest win, unless some other play is shorter.
     for index, bubble in game.raft.bubbles {
       own = wins.filter(((_, line)) => line.starts_with("{bubble.name} ")).min()
-      expect suggest_roll(known, game, index)
+      expect suggest(known, game, index)
           .map(given => (given.moves_to_win, line_for(game, given.move)))
         == if own?.0 == wins.min()?.0 { own } else { none }
     }

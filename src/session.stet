@@ -3,7 +3,7 @@ import ./atlas { Atlas }
 import ./attempt { Attempt, differ_only_in_hints }
 import ./command { Command }
 import ./game { Game, is_fair_move }
-import ./hint { Hint, suggest, suggest_roll }
+import ./hint { suggest }
 import ./levels { LevelNumber, level, levels }
 import ./view
 import ./wording { Complaint }
@@ -108,7 +108,7 @@ fn Session.obey(edit self, typed: Command) -> Text? {
       == (not old_game.food.is_empty()
         and old_game.raft.bubbles.find_where(bubble => bubble.name == name) is some(index)
         and not (old self).is_lost(old_game)
-        and suggest_roll((old @atlases)[old_attempt.number], old_game, index) is not none)
+        and suggest((old @atlases)[old_attempt.number], old_game, index) is not none)
     :undo => succeeds == (old_game.moves > 0 or old @kept is not none)
     :rescue => succeeds == (not old_game.food.is_empty() and (old self).is_lost(old_game))
     :next => succeeds == (old_attempt.number < levels.size)
@@ -189,22 +189,13 @@ fn Session.hint(edit self, chosen: Char?) -> Text {
   }
 
   @refuse_if_won()
-  best = if chosen is some(name) { @best_roll(name) } else { @best_move() }
+  index = if chosen is some(name) { some(@find_bubble(name)) } else { none }
+  if @is_lost(@current.game) { fail Complaint.already_lost(@undos_to_rescue()) }
+  best = suggest(@atlases[@current.number], @current.game, index)
+    else fail Complaint.no_hint_for(chosen else panic("a game that can be won has a best move"))
+
   @current.count_hint()
   wording.suggestion(@current, best)
-}
-
-fn Session.best_move(self) -> Hint {
-  @refuse_if_lost()
-  suggest(@atlases[@current.number], @current.game)
-    else panic("the atlas has every position of its level")
-}
-
-fn Session.best_roll(self, name: Char) -> Hint {
-  index = @find_bubble(name)
-  @refuse_if_lost()
-  suggest_roll(@atlases[@current.number], @current.game, index)
-    else fail Complaint.no_hint_for(name)
 }
 
 fn Session.undo(edit self) -> Text {
@@ -258,10 +249,6 @@ fn Session.find_bubble(self, name: Char) -> Size {
 
 fn Session.refuse_if_won(self) {
   if @current.game.is_won() { fail Complaint.already_won }
-}
-
-fn Session.refuse_if_lost(self) {
-  if @is_lost(@current.game) { fail Complaint.already_lost(@undos_to_rescue()) }
 }
 
 fn Session.introduction(self) -> Text { @report(wording.introduction(@current.number)) }
