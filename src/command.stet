@@ -15,18 +15,9 @@ pub type Command =
   | help
   | quit
 
-// A hint may end a roll with ", and let it pop", so the player may too.
+// No command has a one-letter form, since a letter names a bubble.
 pub fn parse(line: Str) -> Command? {
   typed = line.upper_ascii()
-  (start, some(ending)) = typed.cut(',') else return parse_plain(typed)
-  if start != start.trim_end() { return none }  // The comma comes right after the spot.
-  if ending.words().list() is not ["AND", "LET", "IT", "POP"] { return none }
-  command = try parse_plain(start)
-  if command is :roll(_, _) { command } else { none }
-}
-
-// `typed` is in capitals. No command has a one-letter form, since a letter names a bubble.
-fn parse_plain(typed: Str) -> Command? {
   match typed.words().list() {
     [] | ["LOOK"] => :look
     ["WAIT"] => :wait
@@ -41,9 +32,27 @@ fn parse_plain(typed: Str) -> Command? {
     ["HELP"] | ["?"] => :help
     ["QUIT"] => :quit
     [word] if word.size == 1 => :ask(try letter(word))
+    else => parse_roll(typed)
+  }
+}
+
+// `typed` is in capitals.
+fn parse_roll(typed: Str) -> Command? {
+  match (try without_pop_ending(typed)).words().list() {
     [word] => :roll(try letter(word.first_bytes(1)), try number(word[1..]))
     [bubble, spot] | [bubble, "TO", spot] => :roll(try letter(bubble), try number(spot))
     else => none
+  }
+}
+
+// A hint may end a roll with ", and let it pop", so the player may too. Returns none if there's a
+// comma that doesn't begin that ending, right after the spot.
+fn without_pop_ending(typed: Str) -> Str? {
+  (roll, some(ending)) = typed.cut(',') else return typed
+  if roll == roll.trim_end() and ending.words().list() is ["AND", "LET", "IT", "POP"] {
+    roll
+  } else {
+    none
   }
 }
 
