@@ -12,6 +12,14 @@ import ./session { Session }
 // A player who knows the spots only by the last picture, and remembers every position.
 type Player {
   session: Session,
+  now: Memory,
+
+  // This is the unfinished game that was left since the last move, and what look printed of it.
+  left: (Memory, Text)? = none,
+}
+
+// All that the player knows of one game.
+data Memory {
   number: Int,
   game: Game,
   atlas: Atlas?,  // A random sea has too many positions to survey, so it gets no help.
@@ -19,25 +27,14 @@ type Player {
   past: List<(Game, Text)> = [],  // This has the game and its picture before each move.
   changes: Int = 0,               // This counts the moves that were made or taken back.
   hinted_at: Set<Int> = Set(),    // This has the value of `changes` at each hint that named a move.
-  left: Memory? = none,           // This is the unfinished game that was left since the last move.
-}
-
-// What the player knew of a game on leaving it. `scene` is what look printed.
-data Memory {
-  number: Int,
-  game: Game,
-  atlas: Atlas?,
-  scene: Text,
-  past: List<(Game, Text)>,
-  hinted_at: Set<Int>,
 }
 
 fn Player.say(edit self, line: Str) -> Text { @session.answer(line) else panic("it quit") }
 
-fn Player.is_lost(self, game: Game) -> Bool { @atlas is some(known) and known.is_lost(game) }
+fn Player.is_lost(self, game: Game) -> Bool { @now.atlas is some(known) and known.is_lost(game) }
 
 fn Player.undos_needed(self) -> Int {
-  @past.count(((game, _)) => @is_lost(game)) + Int(@is_lost(@game))
+  @now.past.count(((game, _)) => @is_lost(game)) + Int(@is_lost(@now.game))
 }
 
 fn Player.warning(self) -> Text {
@@ -48,29 +45,29 @@ fn Player.warning(self) -> Text {
 // The reply ends with a picture of the game, its counts, its moves or the verdict, and any warning.
 fn Player.read_scene(edit self, reply: Str) {
   var lines = reply.lines()
-  if @is_lost(@game) { expect lines.pop() == @warning() }
+  if @is_lost(@now.game) { expect lines.pop() == @warning() }
   at = lines.find_where(line => line.starts_with("Moves: ")) else panic("no counts in {reply}")
-  height = 1 + 2 * (@game.sea.tiles.keys().map(cell => Int(cell.y)).max() else panic("no sea"))
-  @picture = lines[at - 1 - height..at - 1].join("\n")
-  screen.check_picture(@picture, @game)
+  height = 1 + 2 * (@now.game.sea.tiles.keys().map(cell => Int(cell.y)).max() else panic("no sea"))
+  @now.picture = lines[at - 1 - height..at - 1].join("\n")
+  screen.check_picture(@now.picture, @now.game)
   expect lines[at]
-    == "Moves: {@past.size} (par {level(@number).par})   "
-      + "Bubbles: {@game.raft.bubbles.size} (needs 3)   Food left: {@game.food.size}"
+    == "Moves: {@now.past.size} (par {level(@now.number).par})   "
+      + "Bubbles: {@now.game.raft.bubbles.size} (needs 3)   Food left: {@now.game.food.size}"
 
-  if @game.food.is_empty() {
-    expect lines[at + 1].starts_with("The snail is fed, in {@past.size} moves.")
+  if @now.game.food.is_empty() {
+    expect lines[at + 1].starts_with("The snail is fed, in {@now.past.size} moves.")
     expect lines[at + 2..lines.size - 1].join("\n")
-      == if @hinted_at.is_empty() { "" } else { "Hints used: {@hinted_at.size}" }
+      == if @now.hinted_at.is_empty() { "" } else { "Hints used: {@now.hinted_at.size}" }
   } else {
-    screen.check_list(lines[at + 1..].join("\n"), @picture, @game)
+    screen.check_list(lines[at + 1..].join("\n"), @now.picture, @now.game)
   }
 }
 
 // Nothing on the screen has changed.
 fn Player.expect_same(edit self) {
-  before = copy @picture
+  before = copy @now.picture
   @read_scene(@say("look"))
-  expect @picture == before
+  expect @now.picture == before
 }
 
 fn Player.expect_refusal(edit self, line: Str, reply: Str) {
@@ -79,8 +76,8 @@ fn Player.expect_refusal(edit self, line: Str, reply: Str) {
 }
 
 fn Player.expect_move(edit self, line: Str, take next: Game, event: Str, meals: [Bubble]) {
-  @past.push((replace(edit @game, next), @picture))
-  @changes += 1
+  @now.past.push((replace(edit @now.game, next), @now.picture))
+  @now.changes += 1
   @left = none
   reply = @say(line)
   eaten = meals.map(bubble => "The snail eats, and blows bubble {bubble.name}.\n").join("")
@@ -89,12 +86,12 @@ fn Player.expect_move(edit self, line: Str, take next: Game, event: Str, meals: 
 }
 
 fn Player.all_eaten(self) -> Text {
-  onward = if @number == 7 { "levels" } else { "next" }
+  onward = if @now.number == 7 { "levels" } else { "next" }
   "The snail has eaten all the food here. Try {onward}, undo or restart."
 }
 
 fn Player.number_of(self, cell: Cell) -> Int {
-  screen.numbered_cells(@picture, @game).filter((_, each) => each == cell).keys()[0]
+  screen.numbered_cells(@now.picture, @now.game).filter((_, each) => each == cell).keys()[0]
 }
 
 fn Player.words_for(self, refusal: Refusal) -> Text {
@@ -109,10 +106,10 @@ fn Player.words_for(self, refusal: Refusal) -> Text {
 
 // Types the bubble's letter and the spot's number, unless it's given other words for the roll.
 fn Player.roll(edit self, index: Size, to: Cell, words: Text? = none) {
-  (name, spot) = (@game.raft.bubbles[index].name, @number_of(to))
+  (name, spot) = (@now.game.raft.bubbles[index].name, @number_of(to))
   line = words else "{name} {spot}"
-  if @game.food.is_empty() { return @expect_refusal(line, @all_eaten()) }
-  var next = copy @game
+  if @now.game.food.is_empty() { return @expect_refusal(line, @all_eaten()) }
+  var next = copy @now.game
   roll = next.roll(index, to) catch refusal {
     return @expect_refusal(line, "{name} can't go to {spot}: {@words_for(refusal)}.")
   }
@@ -124,9 +121,9 @@ fn Player.roll(edit self, index: Size, to: Cell, words: Text? = none) {
 
 // Asking about a bubble gives its line of the list, or the reason why it has none.
 fn Player.ask(edit self, index: Size) {
-  name = @game.raft.bubbles[index].name
-  if @game.food.is_empty() { return @expect_refusal("{name}", @all_eaten()) }
-  _ = @game.routes(index) catch refusal {
+  name = @now.game.raft.bubbles[index].name
+  if @now.game.food.is_empty() { return @expect_refusal("{name}", @all_eaten()) }
+  _ = @now.game.routes(index) catch refusal {
     return @expect_refusal("{name}", "{name} can't move: {@words_for(refusal)}.")
   }
 
@@ -136,34 +133,31 @@ fn Player.ask(edit self, index: Size) {
 }
 
 fn Player.wait(edit self) {
-  if @game.food.is_empty() { return @expect_refusal("wait", @all_eaten()) }
-  var next = copy @game
+  if @now.game.food.is_empty() { return @expect_refusal("wait", @all_eaten()) }
+  var next = copy @now.game
   meals = next.wait()
   @expect_move("wait", next, "The snail waits.", meals)
 }
 
-fn Player.come_back(edit self, memory: Memory) {
-  @number = memory.number
-  @game = memory.game
-  @atlas = memory.atlas
-  @past = memory.past
-  @hinted_at = memory.hinted_at
+fn Player.come_back(edit self, memory: Memory, scene: Str) {
+  @now = memory
   reply = @say("undo")
-  expect reply == "You're back in level {@number}, where you left off.\n\n{memory.scene}"
+  expect reply == "You're back in level {@now.number}, where you left off.\n\n{scene}"
   @read_scene(reply)
 }
 
 fn Player.undo(edit self) {
-  if @left.take() is some(memory) { return @come_back(memory) }
-  (game, picture) = @past.pop() else return @expect_refusal("undo", "There's no move to take back.")
-  @game = game
-  @changes += 1
+  if @left.take() is some((memory, scene)) { return @come_back(memory, scene) }
+  (game, picture) =
+    @now.past.pop() else return @expect_refusal("undo", "There's no move to take back.")
+  @now.game = game
+  @now.changes += 1
   @read_scene(@say("undo"))
-  expect @picture == picture
+  expect @now.picture == picture
 }
 
 fn Player.rescue(edit self) {
-  if @game.food.is_empty() { return @expect_refusal("rescue", @all_eaten()) }
+  if @now.game.food.is_empty() { return @expect_refusal("rescue", @all_eaten()) }
   undos = @undos_needed()
   if undos == 0 {
     return @expect_refusal("rescue", "This level can still be won.")
@@ -178,17 +172,17 @@ fn Player.rescue(edit self) {
 }
 
 fn Player.spots_that_win_in(self, moves: Int, index: Size) -> List<Int> {
-  model.destinations(@game, index).filter_map(to => {
-    var next = copy @game
+  model.destinations(@now.game, index).filter_map(to => {
+    var next = copy @now.game
     _ = next.roll(index, to) catch _ { panic("the model allows it") }
-    if (try @atlas).outlook(next) == :win_in(moves - 1) { @number_of(to) } else { none }
+    if (try @now.atlas).outlook(next) == :win_in(moves - 1) { @number_of(to) } else { none }
   })
 }
 
 // Returns the line that the hint says to type, and the number of moves that it promises.
 fn Player.hint(edit self, chosen: Size? = none) -> (Text, Int)? {
-  outlook = (try @atlas).outlook(@game)
-  letter = if chosen is some(index) { "{@game.raft.bubbles[index].name}" } else { "" }
+  outlook = (try @now.atlas).outlook(@now.game)
+  letter = if chosen is some(index) { "{@now.game.raft.bubbles[index].name}" } else { "" }
   reply = @say("hint {letter}")
   @expect_same()
   if outlook is some(:win_in(moves)) and moves > 0 {
@@ -201,15 +195,15 @@ fn Player.hint(edit self, chosen: Size? = none) -> (Text, Int)? {
       expect reply.replace(",", ".").starts_with("Try {letter.lower_ascii()} {spot}.")
     }
 
-    extra = @past.size + moves - level(@number).par
+    extra = @now.past.size + moves - level(@now.number).par
     score = if extra > 0 { "{extra} over par" } else { "at par" }
     (advice, promise) = reply.cut('.')
     expect promise == " You can win in {moves.with_noun("more move")}, {score}."
-    @hinted_at.add(@changes)
+    @now.hinted_at.add(@now.changes)
     return (advice.trim_prefix("Try "), moves)
   }
 
-  expect reply == if @game.food.is_empty() { @all_eaten() } else { @warning() }
+  expect reply == if @now.game.food.is_empty() { @all_eaten() } else { @warning() }
   none
 }
 
@@ -217,50 +211,42 @@ fn Player.hint(edit self, chosen: Size? = none) -> (Text, Int)? {
 // The player asks about a bubble first, and takes a plain hint if there's none for it.
 fn Player.follow_hints(edit self, edit rng: random.Rng) {
   (_, promised) = @hint() else return
-  finish = @past.size + promised
-  while (@hint(rng.below(@game.raft.bubbles.size)) else @hint()) is some((advice, moves)) {
-    expect @past.size + moves == finish
+  finish = @now.past.size + promised
+  while (@hint(rng.below(@now.game.raft.bubbles.size)) else @hint()) is some((advice, moves)) {
+    expect @now.past.size + moves == finish
     if advice == "wait" {
       @wait()
     } else {
-      index = @game.raft.bubbles.find_where(bubble => bubble.name.lower_ascii() == Char(advice[0]))
+      index =
+        @now.game.raft.bubbles.find_where(bubble => bubble.name.lower_ascii() == Char(advice[0]))
       spot = advice[2..].trim_suffix(", and let it pop").to_int() else panic("no spot in {advice}")
-      to = screen.numbered_cells(@picture, @game)[spot]
-      expect advice.ends_with("pop") == model.touches_weed(@game, model.center(to))
+      to = screen.numbered_cells(@now.picture, @now.game)[spot]
+      expect advice.ends_with("pop") == model.touches_weed(@now.game, model.center(to))
       @roll(index else panic("no bubble in {advice}"), to, words: advice)
     }
 
-    expect @past.size + moves - 1 == finish
+    expect @now.past.size + moves - 1 == finish
   }
 
-  expect @game.food.is_empty() and @past.size == finish
+  expect @now.game.food.is_empty() and @now.past.size == finish
 }
 
 fn Player.begin(edit self, line: Str, number: Int) {
-  if not @past.is_empty() and not @game.food.is_empty() {
+  if not @now.past.is_empty() and not @now.game.food.is_empty() {
     scene = @say("look")
-    @left = Memory {
-      number: @number,
-      game: @game,
-      atlas: @atlas,
-      scene,
-      past: @past,
-      hinted_at: @hinted_at,
-    }
+    @left = (@now, scene)
   }
 
-  if @atlas is none or number != @number { @atlas = Atlas.survey(level(number).start()) }
-  @number = number
-  @game = level(number).start()
-  @past.clear()
-  @hinted_at.clear()
+  game = level(number).start()
+  known = if number == @now.number { @now.atlas.take() } else { none }
+  @now = Memory { number, game, atlas: known else Atlas.survey(game) }
   @read_scene(@say(line))
 }
 
 // Leaves the game by mistake, looks around without moving, and then types undo.
 fn Player.stray(edit self, edit rng: random.Rng) {
   for _ in 0..=rng.below(2) {
-    if rng.below(2) == 0 { @begin("restart", @number) } else { @begin("level 1", 1) }
+    if rng.below(2) == 0 { @begin("restart", @now.number) } else { @begin("level 1", 1) }
     match rng.below(4) {
       0 => _ = @hint()
       1 => @rescue()
@@ -276,15 +262,15 @@ fn Player.stray(edit self, edit rng: random.Rng) {
 // start of `game`.
 pub fn play_at_random(take session: Session, number: Int, take game: Game, edit rng: random.Rng) {
   atlas = if game == level(number).start() { some(Atlas.survey(game)) } else { none }
-  var player = Player { session, number, game, atlas }
+  var player = Player { session, now: Memory { number, game, atlas } }
   player.read_scene(player.say("look"))
   for _ in 0..30 {
-    index = rng.below(player.game.raft.bubbles.size)
+    index = rng.below(player.now.game.raft.bubbles.size)
     match rng.below(53) {
-      0..=15 => if rng.choice(model.destinations(player.game, index)) is some(to) {
+      0..=15 => if rng.choice(model.destinations(player.now.game, index)) is some(to) {
         player.roll(index, to)
       }
-      16..=23 => if rng.choice(screen.numbered_cells(player.picture, player.game).values())
+      16..=23 => if rng.choice(screen.numbered_cells(player.now.picture, player.now.game).values())
           is some(to) {
         player.roll(index, to)
       }
@@ -295,13 +281,13 @@ pub fn play_at_random(take session: Session, number: Int, take game: Game, edit 
         _ = player.say(["help", "levels", "level 0", "z 1", "a 99", "jump"][rng.below(6)])
         player.expect_same()
       }
-      38 => player.begin("restart", player.number)
+      38 => player.begin("restart", player.now.number)
       39..=40 => player.rescue()
       41..=44 => _ = player.hint()
       45..=48 => _ = player.hint(index)
       49..=51 => player.stray(edit rng)
-      else => if player.number < levels.size {
-        player.begin("next", player.number + 1)
+      else => if player.now.number < levels.size {
+        player.begin("next", player.now.number + 1)
       } else {
         player.begin("level 2", 2)
       }
@@ -309,5 +295,5 @@ pub fn play_at_random(take session: Session, number: Int, take game: Game, edit 
   }
 
   player.follow_hints(edit rng)
-  for _ in 0..=player.past.size { player.undo() }
+  for _ in 0..=player.now.past.size { player.undo() }
 }
