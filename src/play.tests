@@ -258,42 +258,63 @@ fn Player.stray(edit self, edit rng: random.Rng) {
   @undo()
 }
 
+// An action is chosen in proportion to its weight.
+table Action   | weight: Size {
+  fair_roll    | 16
+  any_roll     | 8
+  wait         | 3
+  ask          | 4
+  undo         | 6
+  idle_line    | 1
+  restart      | 1
+  rescue       | 2
+  hint         | 4
+  bubble_hint  | 4
+  stray        | 3
+  change_level | 1
+}
+
+const weighted_actions = Action.all.flat_map(action => List.filled(action.weight, action))
+
+const idle_lines = ["help", "levels", "level 0", "z 1", "a 99", "jump"]
+
+fn Player.act_at_random(edit self, edit rng: random.Rng) {
+  index = rng.below(@now.game.raft.bubbles.size)
+  match weighted_actions[rng.below(weighted_actions.size)] {
+    :fair_roll => if rng.choice(model.destinations(@now.game, index)) is some(to) {
+      @roll(index, to)
+    }
+    :any_roll => {
+      spots = screen.numbered_cells(@now.picture, @now.game).values()
+      if rng.choice(spots) is some(to) { @roll(index, to) }
+    }
+    :wait => @wait()
+    :ask => @ask(index)
+    :undo => @undo()
+    :idle_line => {
+      _ = @say(idle_lines[rng.below(idle_lines.size)])
+      @expect_same()
+    }
+    :restart => @begin("restart", @now.number)
+    :rescue => @rescue()
+    :hint => _ = @hint()
+    :bubble_hint => _ = @hint(index)
+    :stray => @stray(edit rng)
+    :change_level => if @now.number < levels.size {
+      @begin("next", @now.number + 1)
+    } else {
+      @begin("level 2", 2)
+    }
+  }
+}
+
 // Plays at random, follows any hints, and then takes every move back. `session` has to be at the
 // start of `game`.
 pub fn play_at_random(take session: Session, number: Int, take game: Game, edit rng: random.Rng) {
   atlas = if game == level(number).start() { some(Atlas.survey(game)) } else { none }
   var player = Player { session, now: Memory { number, game, atlas } }
   player.read_scene(player.say("look"))
-  for _ in 0..30 {
-    index = rng.below(player.now.game.raft.bubbles.size)
-    match rng.below(53) {
-      0..=15 => if rng.choice(model.destinations(player.now.game, index)) is some(to) {
-        player.roll(index, to)
-      }
-      16..=23 => if rng.choice(screen.numbered_cells(player.now.picture, player.now.game).values())
-          is some(to) {
-        player.roll(index, to)
-      }
-      24..=26 => player.wait()
-      27..=30 => player.ask(index)
-      31..=36 => player.undo()
-      37 => {
-        _ = player.say(["help", "levels", "level 0", "z 1", "a 99", "jump"][rng.below(6)])
-        player.expect_same()
-      }
-      38 => player.begin("restart", player.now.number)
-      39..=40 => player.rescue()
-      41..=44 => _ = player.hint()
-      45..=48 => _ = player.hint(index)
-      49..=51 => player.stray(edit rng)
-      else => if player.now.number < levels.size {
-        player.begin("next", player.now.number + 1)
-      } else {
-        player.begin("level 2", 2)
-      }
-    }
-  }
-
+  for _ in 0..30 { player.act_at_random(edit rng) }
   player.follow_hints(edit rng)
   for _ in 0..=player.now.past.size { player.undo() }
 }
