@@ -1,8 +1,6 @@
-import ./chart
 import ./levels { level, levels }
+import ./samples { start }
 import ./solver
-
-fn start(picture: Str) -> Game { Game.start(chart.parse(picture)) else panic("not a raft") }
 
 fn outlook_of(picture: Str) -> Outlook? { Atlas.survey(start(picture)).outlook(start(picture)) }
 

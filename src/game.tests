@@ -1,4 +1,4 @@
-fn start(picture: Str) -> Game { Game.start(chart.parse(picture)) else panic("not a raft") }
+import ./samples { start }
 
 fn at(x: Int, y: Int) -> Cell { Cell { x, y } }
 

@@ -81,21 +81,29 @@ pub fn check_picture(picture: Str, game: Game) {
   )
 }
 
+// Reads a line such as "A rolls to 1-3 5, or pops at 4". Returns each spot that it names, and
+// whether it says that the bubble would pop there.
+pub fn listed_spots(line: Str) -> List<(Int, Bool)> {
+  var spots = List<(Int, Bool)>(), pops = false
+  for word in line.replace(",", "").words() {
+    if word == "pops" { pops = true }
+    (low, high) = word.cut('-')
+    if low.to_int() is some(first) and (high else low).to_int() is some(last) {
+      for number in first..=last { spots.push((number, pops)) }
+    }
+  }
+
+  spots
+}
+
 // The list has a line for each bubble that the model can move. By the picture's numbers, that line
 // names just the cells that the bubble can roll to, and says in which of them it would pop.
 pub fn check_list(list: Str, picture: Str, game: Game) {
   numbered = numbered_cells(picture, game)
   var listed = List<(Text, Cell, Bool)>()
   for line in list.lines()[1..] {
-    words = line.replace(",", "").words().list()
-    var pops = false
-    for word in words[1..] {
-      if word == "pops" { pops = true }
-      (low, high) = word.cut('-')
-      if low.to_int() is some(first) and (high else low).to_int() is some(last) {
-        for number in first..=last { listed.push((words[0], numbered[number], pops)) }
-      }
-    }
+    name = line.words().first() else panic("a blank line in the list")
+    for (number, pops) in listed_spots(line) { listed.push((name, numbered[number], pops)) }
   }
 
   var allowed = List<(Text, Cell, Bool)>()

@@ -1,8 +1,9 @@
 // Types lines into a session, and reads the replies. The tests are grouped by rule.
 import random
-import ./chart
 import ./model
 import ./play
+import ./samples { cove }
+import ./screen
 import ./solver
 
 // The session keeps the level's own atlas, so it gives no help in another sea.
@@ -11,14 +12,8 @@ fn with_game(number: LevelNumber, game: Game) -> Session {
 }
 
 fn playing(picture: Str, number: LevelNumber = 1) -> Session {
-  with_game(number, Game.start(chart.parse(picture)) else panic("not a raft"))
+  with_game(number, samples.start(picture))
 }
-
-//  1   2   !  \W/  !   .
-//    (A)  3   4!  !   .   *↙
-//  (B)-@C@-(D)  5  ###  .
-//     6   7   8   .   .   .
-const cove = ". . . W . .\n o . . . . ↙\no o o . # .\n . . . . . ."
 
 // The level's sea is swapped for one that's won in a single wait.
 fn won(number: LevelNumber) -> Session {
@@ -139,13 +134,7 @@ test "a typed roll is accepted just if the list offered it" (
   var session = Session(number, has_color: false)
   for (letter, spot) in tries {
     offer = session.scene().lines().first_where(line => line.starts_with("  {Char(letter)} "))
-    is_offered = (offer else "").replace(",", "").words().any(word => {
-      (low, high) = word.cut('-')
-      low.to_int() is some(first)
-        and (high else low).to_int() is some(last)
-        and first <= spot <= last
-    })
-
+    is_offered = screen.listed_spots(offer else "").any(((listed, _)) => listed == spot)
     moves = session.current.game.moves
     _ = session.say("{Char(letter)} {spot}")
     expect session.current.game.moves == if is_offered { moves + 1 } else { moves }

@@ -1,17 +1,8 @@
 import random
-import ./chart
 import ./levels { LevelNumber, level }
 import ./model
+import ./samples { cove, start }
 import ./screen
-
-fn start(picture: Str) -> Game { Game.start(chart.parse(picture)) else panic("not a raft") }
-
-const cove = """
-  . . . W . .
-   o . . . . ↙
-  o o o . # .
-   . . . . . .
-  """
 
 test "the picture shows the raft, the snail, the numbered rim and all that's around it" {
   expect draw(start(cove), has_color: false).lines() == [
