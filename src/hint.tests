@@ -12,12 +12,7 @@ test "in every position of every level, each hint is the first move that brings 
     var wins = List<(Int, Text)>()
     for (move, next) in moves {
       some(:win_in(rest)) = known.outlook(next) else continue
-      line = match move {
-        :wait => "wait"
-        :roll(from, to) => line_for(game, :roll(solver.bubble_at(game, from), to))
-      }
-
-      wins.push((1 + rest, line))
+      wins.push((1 + rest, line_for(game, move)))
     }
 
     expect suggest(known, game).map(given => (given.moves_to_win, line_for(game, given.move)))

@@ -193,12 +193,10 @@ test "typing the solver's moves wins each level in par, on lines that fit in 80 
   var session = Session(each(1..=levels.size), has_color: false)
   var transcript = "{session.greeting()}\n{wording.help}\n"
   for move in solver.solve(session.current.game) else panic("it can't be won") {
+    game = session.current.game
     line = match move {
       :wait => "wait"
-      :roll(from, to) => {
-        bubble = session.current.game.raft.bubbles[solver.bubble_at(session.current.game, from)]
-        "{bubble.name} {view.spot_number(view.spots(session.current.game), to)}"
-      }
+      :roll(index, to) => "{game.raft.bubbles[index].name} {view.spot_number(view.spots(game), to)}"
     }
 
     transcript += "{session.say(line)}\n"
@@ -477,13 +475,9 @@ test "in every position of every level, a hint's words for any move are read as 
   solver.visit_all(level(each(1..=levels.size)).start(), (game, moves) => {
     spots = view.spots(game)
     for (move, _) in moves {
-      match move {
-        :wait => expect command.parse(wording.as_typed(game, :wait)) == :wait
-        :roll(from, to) => {
-          index = solver.bubble_at(game, from)
-          expect command.parse(wording.as_typed(game, :roll(index, to)))
-            == :roll(game.raft.bubbles[index].name, view.spot_number(spots, to))
-        }
+      expect command.parse(wording.as_typed(game, move)) == match move {
+        :wait => Command.wait
+        :roll(index, to) => :roll(game.raft.bubbles[index].name, view.spot_number(spots, to))
       }
     }
   })

@@ -1,9 +1,7 @@
 // Finds the shortest way to win, by trying every move.
 import ./food { Food }
-import ./game { Game }
+import ./game { Game, Move }
 import ./hex { Cell }
-
-pub type Move = wait | roll(from: Cell, to: Cell)
 
 // All that decides how a game can go on. The bubbles' names and the count of moves don't.
 data Position { cells: List<Cell>, food: List<Food> }
@@ -12,15 +10,11 @@ fn position(game: Game) -> Position {
   Position { cells: game.raft.bubbles.map(bubble => bubble.cell).sorted(), food: game.food }
 }
 
-pub fn bubble_at(game: Game, cell: Cell) -> Size {
-  game.raft.bubbles.find_where(bubble => bubble.cell == cell) else panic("no bubble is there")
-}
-
 pub fn after(game: Game, move: Move) -> Game {
   var next = copy game
   match move {
     :wait => _ = next.wait()
-    :roll(from, to) => _ = next.roll(bubble_at(game, from), to) catch _ { panic("it was listed") }
+    :roll(index, to) => _ = next.roll(index, to) catch _ { panic("it was listed") }
   }
 
   next
@@ -28,12 +22,10 @@ pub fn after(game: Game, move: Move) -> Game {
 
 fn moves(game: Game, may_pop: Bool) -> List<Move> {
   var found: List<Move> = [:wait]
-  for index, bubble in game.raft.bubbles {
+  for index in 0..game.raft.bubbles.size {
     routes = game.routes(index) catch _ { continue }
     for route in routes {
-      if may_pop or not game.sea.is_sharp(route.end()) {
-        found.push(:roll(bubble.cell, route.end()))
-      }
+      if may_pop or not game.sea.is_sharp(route.end()) { found.push(:roll(index, route.end())) }
     }
   }
 
