@@ -19,7 +19,7 @@ pub type Game {
 pub type Refusal =
   | would_split
   | hemmed_in
-  | out_of_reach
+  | no_way_there
   | weed_on_the_way(Cell)  // This is where the bubble would pop.
   | too_few
 
@@ -178,7 +178,7 @@ pub fn Game.roll(edit self, index: Size, to: Cell) -> Roll {
     rim.pops_on_the_way(@sea, others, rolling.cell, to, cell)
   }
 
-  claim if fails :out_of_reach { not rim.can_reach(@sea.blunted(), others, rolling.cell, to) }
+  claim if fails :no_way_there { not rim.can_reach(@sea.blunted(), others, rolling.cell, to) }
 
   route = @plan(index, to)
 
@@ -284,13 +284,13 @@ fn Game.obstacle(self, index: Size, to: Cell) -> Refusal {
   spec start = @raft.bubbles[index].cell
   proved require not rim.can_reach(@sea, others, start, to)
   claim match result {
-    :out_of_reach => not rim.can_reach(@sea.blunted(), others, start, to)
+    :no_way_there => not rim.can_reach(@sea.blunted(), others, start, to)
     :weed_on_the_way(cell) => rim.pops_on_the_way(@sea, others, start, to, cell)
     else => false
   }
 
   found = rim.routes(@sea.blunted(), @raft.others(index), @raft.bubbles[index].cell)
-  route = found.first_where(each => each.end() == to) else return :out_of_reach
+  route = found.first_where(each => each.end() == to) else return :no_way_there
 
   // A route that met no weed would be fair in the real sea.
   prove route.cells.any(cell => @sea.is_sharp(cell)) by {

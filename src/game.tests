@@ -29,7 +29,7 @@ test "a bubble in the middle of the raft is hemmed in" {
 
 test "a bubble can't stay put, land on another, leave the rim or pass a rock" {
   var game = start("# . . . #\n o o o # .\n# # . . .")
-  expect game.roll(0, each(at(1, 1), at(3, 1), at(9, 1), at(7, 1), at(6, 2))) fails :out_of_reach
+  expect game.roll(0, each(at(1, 1), at(3, 1), at(9, 1), at(7, 1), at(6, 2))) fails :no_way_there
   expect game.moves == 0
 }
 

@@ -3,7 +3,7 @@ import ./chart
 import ./game { Game }
 
 // `par` is the fewest moves that win.
-pub data Level { name: Text, advice: Text, par: Int, picture: Text }
+pub data Level { name: Text, tip: Text, par: Int, picture: Text }
 
 pub type LevelNumber = Int where 1 <= it <= levels.size
 
@@ -17,7 +17,7 @@ pub fn Level.start(self) -> Game {
 pub const levels: List<Level> = [
   Level {
     name: "Open Water",
-    advice: "Roll bubbles from the back of the raft to the front, and head the food off.",
+    tip: "Roll bubbles from the back of the raft to the front, and head the food off.",
     par: 3,
     picture: """
       . . . . . . . .
@@ -28,7 +28,7 @@ pub const levels: List<Level> = [
   },
   Level {
     name: "The Strait",
-    advice: "A bubble slides along rock, but it needs a lane of its own beside the raft.",
+    tip: "A bubble slides along rock, but it needs a lane of its own beside the raft.",
     par: 9,
     picture: """
       . . . # # . . . .
@@ -40,7 +40,7 @@ pub const levels: List<Level> = [
   },
   Level {
     name: "Sawgrass",
-    advice: "Weed pops a bubble that rolls next to it, into any cell that's marked with !.",
+    tip: "Weed pops a bubble that rolls next to it, into any cell that's marked with !.",
     par: 12,
     picture: """
       . . . . W . . . . .
@@ -53,7 +53,7 @@ pub const levels: List<Level> = [
   },
   Level {
     name: "The Reef",
-    advice: "Each meal makes the raft longer. Which should the snail eat first?",
+    tip: "Each meal makes the raft longer. Which should the snail eat first?",
     par: 14,
     picture: """
       # # . . . ↙ . . .
@@ -67,7 +67,7 @@ pub const levels: List<Level> = [
   },
   Level {
     name: "Traveling Light",
-    advice: "A bubble that can't follow holds the whole raft back. Weed has its uses.",
+    tip: "A bubble that can't follow holds the whole raft back. Weed has its uses.",
     par: 13,
     picture: """
       . W . → # # . . . ←
@@ -79,7 +79,7 @@ pub const levels: List<Level> = [
   },
   Level {
     name: "The Needle's Eye",
-    advice: "No raft can roll through that gap. But a new one could grow on the far side.",
+    tip: "No raft can roll through that gap. But a new one could grow on the far side.",
     par: 14,
     picture: """
       . . . W . # . . . # . ↖
@@ -91,7 +91,7 @@ pub const levels: List<Level> = [
   },
   Level {
     name: "The Long Voyage",
-    advice: "Four meals, and a long way to go. Use all that you've learned.",
+    tip: "Four meals, and a long way to go. Use all that you've learned.",
     par: 22,
     picture: """
       # . # . # . . . W . .

@@ -1,10 +1,10 @@
 // These tests run the real main on a simulated machine.
 import server/scenarios { becomes_true, run_command, start_command }
 
-fn with_game(scene: fn()) { scenarios.run(main, autostart: false, scene) }
+fn on_simulated_machine(steps: fn()) { scenarios.run(main, autostart: false, steps) }
 
 test "it answers each line as it comes, and stops at quit" with scenarios {
-  with_game(() => {
+  on_simulated_machine(() => {
     process = start_command("", has_terminal: true)
     expect becomes_true(1s, () => process.stdout().contains("Moves: 0"))
     process.type_text("b 6\r")
@@ -15,13 +15,13 @@ test "it answers each line as it comes, and stops at quit" with scenarios {
 }
 
 test "nothing that comes after quit is answered" with scenarios {
-  with_game(() => {
+  on_simulated_machine(() => {
     expect run_command("", input: "quit\nlook\n") == run_command("")
   })
 }
 
 test "it carries on after bytes that aren't text, and stops at the end of input" with scenarios {
-  with_game(() => {
+  on_simulated_machine(() => {
     result = run_command("", input: concat([[0xff, 0], "\r\nwait"]))
     expect result.exit_code == 0 and result.stderr == ""
     expect result.stdout.contains("I don't understand") and result.stdout.contains("Moves: 1")
@@ -29,7 +29,7 @@ test "it carries on after bytes that aren't text, and stops at the end of input"
 }
 
 test "there's only color on a terminal, and NO_COLOR turns it off" with scenarios {
-  with_game(() => {
+  on_simulated_machine(() => {
     expect not run_command("").stdout.contains("\u{1b}")
     expect run_command("", input: "quit\r", has_terminal: true).stdout.contains("\u{1b}[1;35m@A@")
     expect not run_command("NO_COLOR=1", input: "quit\r", has_terminal: true).stdout

@@ -98,7 +98,7 @@ fn Player.words_for(self, refusal: Refusal) -> Text {
   match refusal {
     :would_split => "the raft would come apart without it"
     :hemmed_in => "it has no room to roll"
-    :out_of_reach => "it has no way there along the rim of the other bubbles"
+    :no_way_there => "it has no way there along the rim of the other bubbles"
     :weed_on_the_way(cell) => "the weed would pop it on the way, at {@number_of(cell)}"
     :too_few => "it would pop, and the snail needs 3 bubbles to float"
   }
@@ -197,10 +197,10 @@ fn Player.hint(edit self, chosen: Size? = none) -> (Text, Int)? {
 
     extra = @now.past.size + moves - level(@now.number).par
     score = if extra > 0 { "{extra} over par" } else { "at par" }
-    (advice, promise) = reply.cut('.')
+    (words, promise) = reply.cut('.')
     expect promise == " You can win in {moves.with_noun("more move")}, {score}."
     @now.hinted_at.add(@now.changes)
-    return (advice.trim_prefix("Try "), moves)
+    return (words.trim_prefix("Try "), moves)
   }
 
   expect reply == if @now.game.food.is_empty() { @all_eaten() } else { @warning() }
@@ -212,17 +212,17 @@ fn Player.hint(edit self, chosen: Size? = none) -> (Text, Int)? {
 fn Player.follow_hints(edit self, edit rng: random.Rng) {
   (_, promised) = @hint() else return
   finish = @now.past.size + promised
-  while (@hint(rng.below(@now.game.raft.bubbles.size)) else @hint()) is some((advice, moves)) {
+  while (@hint(rng.below(@now.game.raft.bubbles.size)) else @hint()) is some((words, moves)) {
     expect @now.past.size + moves == finish
-    if advice == "wait" {
+    if words == "wait" {
       @wait()
     } else {
       index =
-        @now.game.raft.bubbles.find_where(bubble => bubble.name.lower_ascii() == Char(advice[0]))
-      spot = advice[2..].trim_suffix(", and let it pop").to_int() else panic("no spot in {advice}")
+        @now.game.raft.bubbles.find_where(bubble => bubble.name.lower_ascii() == Char(words[0]))
+      spot = words[2..].trim_suffix(", and let it pop").to_int() else panic("no spot in {words}")
       to = screen.numbered_cells(@now.picture, @now.game)[spot]
-      expect advice.ends_with("pop") == model.touches_weed(@now.game, model.center(to))
-      @roll(index else panic("no bubble in {advice}"), to, words: advice)
+      expect words.ends_with("pop") == model.touches_weed(@now.game, model.center(to))
+      @roll(index else panic("no bubble in {words}"), to, words)
     }
 
     expect @now.past.size + moves - 1 == finish

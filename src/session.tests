@@ -7,12 +7,12 @@ import ./screen
 import ./solver
 
 // The session keeps the level's own atlas, so it gives no help in another sea.
-fn with_game(number: LevelNumber, game: Game) -> Session {
+fn starting_from(number: LevelNumber, game: Game) -> Session {
   Session { ..Session(number, has_color: false), current: Attempt(number, game) }
 }
 
 fn playing(picture: Str, number: LevelNumber = 1) -> Session {
-  with_game(number, samples.start(picture))
+  starting_from(number, samples.start(picture))
 }
 
 // The level's sea is swapped for one that's won in a single wait.
@@ -605,5 +605,5 @@ test "every reply shows the game, and undo retraces it, in random play of a rand
 ) {
   var rng = random.new(seed)
   game = model.random_game(edit rng)
-  play.play_at_random(with_game(1, game), 1, game, edit rng)
+  play.play_at_random(starting_from(1, game), 1, game, edit rng)
 }

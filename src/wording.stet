@@ -46,7 +46,7 @@ pub fn level_list() -> Text {
 
 pub fn introduction(number: LevelNumber) -> Text {
   puzzle = level(number)
-  "Level {number} of {levels.size}: {puzzle.name}\n{puzzle.advice}"
+  "Level {number} of {levels.size}: {puzzle.name}\n{puzzle.tip}"
 }
 
 // The picture and its counts, and then the moves that can be made or the verdict on a win.
@@ -157,7 +157,7 @@ fn reason(game: Game, refusal: Refusal) -> Text {
   match refusal {
     :would_split => "the raft would come apart without it"
     :hemmed_in => "it has no room to roll"
-    :out_of_reach => "it has no way there along the rim of the other bubbles"
+    :no_way_there => "it has no way there along the rim of the other bubbles"
     :weed_on_the_way(cell) =>
       "the weed would pop it on the way, at {view.spot_number(view.spots(game), cell)}"
     :too_few => "it would pop, and the snail needs {min_bubbles} bubbles to float"
