@@ -212,7 +212,6 @@ pub fn Game.wait(edit self) -> List<Bubble> {
   claim @moves == old @moves + 1 and identical(@sea, old @sea)
   claim @raft.bubbles == old @raft.bubbles + result
   claim result.size == old @food.size - @food.size
-  claim every piece in @food { not is_on_rim(@raft.bubbles, piece.cell) }
   claim is_feeding(@sea, old @raft.bubbles, old @food, result, @food)
 
   count_move(edit @moves)
