@@ -29,12 +29,10 @@ These are the ones that neither SPEC.md nor README.md gives.
 - The snail crawls to the bubble nearest the raft's middle, and never stops a bubble from moving.
 - A bubble keeps its letter, and a popped bubble's letter isn't used again.
 - A game whose moves have all been taken back has no move, so it isn't kept when it's left.
-- A warning gives the number of moves that rescue would take back. Counts have no commas, so it says
-  "1200 moves".
+- Counts have no commas, so a warning says "1200 moves".
 - Among equally good moves, a hint takes the first letter in the alphabet, and then its lowest spot.
   It names wait only if no roll is as good. Three answers come before any hint, in this order: the
   level is won, there's no such bubble, and the position is lost, which only repeats the warning.
 - In a roll's ending, `, and let it pop`, the comma has no space before it, and needs none after it.
   A full stop after a move isn't understood.
 - No reply takes over a second.
-- Any level can be chosen at any time, and nothing is saved between runs.

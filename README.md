@@ -1,13 +1,30 @@
 # The Snail's Bubble Raft
 
-A shape-shifting puzzle for the terminal, in seven levels. A violet snail hangs beneath a raft of
-bubbles. Roll one bubble at a time around the rim, creep between the rocks, and bring the raft up
-against all the drifting food in as few moves as you can.
+This is a shape-shifting puzzle for the terminal, in seven levels. A violet snail hangs beneath a
+raft of bubbles, which you see from above. You roll one bubble at a time around the raft's rim, so
+that the raft creeps between the rocks. You win a level by bringing the raft up against all the
+drifting food. Each level has a par, which is the fewest moves that can win it.
+
+## Build it and play
+You need the Stet compiler, `stet`. Run these two commands in this folder to build the game and
+start it:
 
     stet build
     tmp/main
 
+The picture gives each bubble a letter, and each spot on the rim a number. Type a letter and a
+number to roll that bubble there. The spots are numbered afresh after each move.
+
+Here is the whole of level 1, with one move that's refused. You type what comes after each `>`. The
+game doesn't print the `>` itself.
+
 ```
+The Snail's Bubble Raft
+Type a bubble's letter and a spot's number to roll it there, or type help.
+
+Level 1 of 7: Open Water
+Roll bubbles from the back of the raft to the front, and head the food off.
+
  .   1   2   .   .   .   .   .
 
    3  @A@  4   .   .   .   *↙  .
@@ -21,37 +38,117 @@ Free to move:
   A rolls to 3-9
   B rolls to 1-4 6 8-9
   C rolls to 1-5 7-8
+
+> b 6
+B rolls 3 cells.
+
+ .   1   2   .   .   .   .   .
+
+   3  (A)  4   5   .   .   .   .
+        \
+ .   6  @C@-(B)  7   .   *↙  .
+
+   .   8   9  10   .   .   .   .
+
+Moves: 1 (par 3)   Bubbles: 3 (needs 3)   Food left: 1
+Free to move:
+  A rolls to 4-10
+  B rolls to 1-4 6 8-9
+
+> c 4
+C can't go to 4: the raft would come apart without it.
+
+> a 7
+A rolls 3 cells.
+
+ .   .   .   .   .   .   .   .
+
+   .   1   2   3   4   .   .   .
+
+ .   5  (C)-@B@-(A)  6   .   .
+
+   .   7   8   9  10   *↙  .   .
+
+Moves: 2 (par 3)   Bubbles: 3 (needs 3)   Food left: 1
+Free to move:
+  A rolls to 1-3 5 7-9
+  C rolls to 2-4 6 8-10
+
+> c 6
+C rolls 4 cells.
+The snail eats, and blows bubble D.
+
+ .   .   .   .   .   .   .   .
+
+   .   .   1   2   3   4   .   .
+
+ .   .   5  (B)-@A@-(C)  6   .
+                      \
+   .   .   7   8   9  (D) 10   .
+
+Moves: 3 (par 3)   Bubbles: 4 (needs 3)   Food left: 0
+The snail is fed, in 3 moves. It can't be done in fewer!
+Type next to go on, or restart to try again.
 ```
 
-Type `b 6` to roll bubble B to spot 6. The spots are numbered afresh after each move, and `a 7` and
-then `c 6` win this level. A letter by itself says where that bubble can go, or why it can't move.
-The other commands are `wait`, `undo`, `restart`, `next`, `levels`, `level 3`, `look`, `help` and
-`quit`, and there's `hint` and `rescue` for when you're stuck.
-
-| Symbol | What it is |
+| Symbol | What it shows |
 |-|-|
-| `(B)`, `@A@` | A bubble, and the one that the snail hangs beneath. The snail needs three to float. |
-| `*↙` | Food, and the way that it drifts. It becomes a new bubble if it touches the raft at rest. A bubble that only rolls past doesn't eat it. |
-| `###` | Rock. |
-| `\W/`, `!` | Weed, and the water where a bubble would touch it and pop. |
+| `(B)`, `@A@` | These are bubbles. The snail hangs beneath the one between `@` signs. |
+| `7` | This is a spot on the rim. |
+| `*↙` | This is food, and the way that it drifts. |
+| `###` | This is rock. |
+| `\W/`, `!` | This is weed, and the water where a bubble would touch it and pop. |
 
-One move rolls a bubble any distance, as long as the others hold together without it. It can slide
-along a rock, but can't squeeze between two bubbles. A terminal that can show color gets it, unless
-`NO_COLOR` is set.
+The picture is in color if your terminal can show it, unless `NO_COLOR` is set.
 
-## If you're stuck
-- **The warning.** Some moves leave no way to win. The game says so under each picture from then on,
-  and lets you play on.
-- **`rescue`** takes back just enough moves that the level can be won again.
-- **`undo`** takes back a move, or brings back a game that you've just left. If `restart`, `next` or
-  `level 3` leaves a game that has a move and isn't won, it's kept until your next counted roll or
-  wait, and is then forgotten for good. It comes back exactly as it was, with its moves and its own
-  count of hints. Hints that you asked for while you were away aren't added.
-- **`hint`** names the first move of a shortest win, and doesn't make it:
-  `Try a 6. You can win in 3 more moves, at par.`
-- **`hint b`** does the same for the bubble that you choose, and takes the lowest of its best spots:
-  `Try b 6. You can win in 3 more moves, at par.` A hint never sends you a longer way, so if B can't
-  move, or no shortest win starts with it, you get `There's no hint for B. Try hint by itself.`
+## The rules
+- One move rolls one bubble any distance along the rim, as long as the others hold together without
+  it. It can slide along a rock, but it can't squeeze between two bubbles.
+- A bubble takes the shortest way that misses the weed, and the move is refused if there's none. So
+  a bubble only pops if you send it to a spot that's marked with `!`.
+- The snail needs three bubbles to float, so a pop that would leave fewer is refused.
+- The snail eats all the food that touches the raft at rest, and blows a new bubble where each piece
+  was. A bubble that only rolls past food doesn't eat it.
+- After that, the food that's left drifts one cell in a straight line, and the snail eats again. A
+  piece spends the move turning around if it meets a rock, the edge of the sea, other food or water
+  that touches weed.
+- A move that's refused costs nothing, and the game tells you why.
+
+## The commands
+| Type | What it does |
+|-|-|
+| `b 6` | It rolls bubble B to spot 6. |
+| `b` | It says where B can go, or why it can't move. |
+| `wait` | It lets the food drift, and counts as a move. |
+| `undo` | It takes back your last move, with its pop, its meals and its place in the count. It can also bring back a game that you've just left. |
+| `hint` | It names the first move of a shortest win, and doesn't make it. |
+| `hint b` | It names a roll of bubble B that starts a shortest win, if there is one. |
+| `rescue` | It takes back just enough moves that the level can be won again. |
+| `restart` | It starts this level again. |
+| `next` | It goes on to the next level. |
+| `levels` | It lists the levels, with their pars. |
+| `level 3` | It goes to level 3. You can choose any level at any time. |
+| `look` | It draws the sea again. |
+| `help` | It explains the symbols and the commands. |
+| `quit` | It ends the game. Nothing is saved between runs. |
+
+Once a level is won, a roll, a wait, a hint and a rescue are all refused. The first time that a
+level starts, the game works out every position that it can reach, which takes about a quarter of a
+second on level 7.
+
+### If you leave a game by mistake
+If `restart`, `next` or `level 3` leaves a game that has a move and isn't won, `undo` brings it back
+exactly as it was, with its moves and its own count of hints. Hints that you asked for while you
+were away aren't added. The game is kept until your next counted roll or wait, and is then
+forgotten.
+
+### If you're stuck
+Some moves leave no way to win, however you roll and wait. The game then warns you under each
+picture, and says how many moves `rescue` would take back. It still lets you play on.
+
+At the start of level 1, `hint` says `Try a 6. You can win in 3 more moves, at par.` A hint never
+sends you a longer way. So if B can't move, or no shortest win starts with it, `hint b` says
+`There's no hint for B. Try hint by itself.`
 
 You can type a hint's move back in its own words. Any roll may end with `, and let it pop`, and then
 does just what it does alone, so `b 1, and let it pop` is the same as `b 1`.
@@ -60,92 +157,45 @@ Warnings and rescues are free, but a win says how many hints you used, if any. A
 it names a move. Asking again, for any bubble or none, only counts once you've made a move or taken
 one back. Taking moves back gives no hints back, and starting a level sets the count to zero.
 
-The first time that a level starts, the game works out every position that it can reach. That takes
-about a quarter of a second on level 7.
-
 ## What's proved
-These hold for any level and any sequence of rolls and waits. The claims are in src/game.stet, and
-their terms are defined in raft.stet, rim.stet, food.stet and meal.stet.
+The compiler proves these for any level and any play, when you run `stet prove`. The main claims are
+in src/game.stet, src/session.stet and src/hint.stet.
 
-**The raft**
-- It's in one piece, at rest and at every cell of a roll. Between two cells, the rolling bubble
-  keeps hold of a neighbor, and it never squeezes between two.
-- A move loses a bubble only if that one pops, and gains one for each piece of food that goes. The
-  other bubbles stay where they were. There are always at least three.
-- A bubble pops exactly when its roll ends touching weed, and it never rolls on after touching any.
-  No bubble enters a rock, or a cell that has food or another bubble.
+- **The raft holds.** It's in one piece, even during a roll, and has at least three bubbles. A
+  bubble is lost only by a pop, which happens exactly when it touches weed, and one is gained for
+  each meal. No bubble enters a rock, food or another bubble.
+- **Moves follow the rules.** Until a level is won, the game offers and allows exactly the rolls
+  that the rules do, each by a shortest way. A roll or a wait counts as one move, and a command
+  that's refused changes nothing. The reason that's chosen for an unfair roll is a true one.
+- **Food drifts and is eaten as the rules say.**
+- **Undo is exact.** Any counted move can be taken back, and a game that you left comes back as
+  described above.
+- **A hint is safe.** Its move is one that's allowed, and for `hint b` it's a roll of B. It changes
+  nothing but the counting of hints, which goes as described above.
+- **A rescue does what some number of undos would.** It stops at a position that the game hasn't
+  marked as lost, just before one that it has.
+- **Working out a move always ends, and can't crash,** short of running out of memory or counting
+  2^56 moves.
 
-**Moves and refusals**
-- A move is fair if the other bubbles hold together, the bubble has a way there along their rim, and
-  a pop would leave at least three. Every fair move is allowed, by a shortest way, and no other is.
-- The moves that the game offers for a bubble are exactly its fair ones, each once.
-- A pop that the bubble could make, but that would sink the snail, is refused as "too few", and no
-  other move is. "It would come apart" and "no room to roll" are also given exactly when they're true.
-- "The weed would pop it on the way" names the first cell that touches weed, on a shortest way to the
-  spot. "No way there" is only said if there'd be none even if weed didn't pop bubbles.
-- A refused roll changes nothing, and any other roll or wait counts as one move.
-- Working out a roll, a wait or a bubble's moves always ends, and can't crash, short of running out
-  of memory or counting 2^56 moves. For the rest of the program, such as drawing the sea, starting a
-  level and giving a hint, that's only tested.
-
-**Food**
-- In each move, each piece in turn drifts one cell ahead if that's empty water clear of weed, and
-  otherwise turns around. No two pieces share a cell.
-- Once any roll has ended, the snail eats all that touches the raft, before the drift and again
-  after it. Each new bubble stands where the food was eaten. The rest of the food stays where it
-  drifted.
-
-**Commands and undo** (src/session.stet)
-- A typed roll is counted exactly when it's fair and the level isn't won yet. A wait is only refused
-  once the level is won. Choosing a level is only refused if there's no such level.
-- Any move that's counted can be taken back. Undo puts the raft, the food and the count of moves back
-  as they were before that move.
-- If you leave a game that has a move and isn't won, the next undo brings it back exactly as it was,
-  with its level, its moves and its hints, whatever comes between other than a counted roll or wait.
-- No other game is kept. Once a move is counted, or the game is brought back, it's no longer kept.
-- A command that's refused changes nothing, and nor does a lone letter, look, levels or help.
-
-**Hints and rescue** (src/session.stet and src/hint.stet)
-
-The game marks each position as lost, or as so many moves from a win. It's only tested that the
-marks are right, that a hint starts a shortest win, and that every bubble that can start one gets a
-hint. These are proved:
-- The move that's chosen for a plain hint is a wait or a fair roll. For a bubble's hint, it's a fair
-  roll of that bubble.
-- Asking for a hint changes nothing but the counting of hints. One that names a move adds one, and
-  asking again adds no more until a move is made or taken back. Starting a level sets the count to
-  zero, a game that's brought back has its own count, and nothing else changes it.
-- A rescue does what some number of undos would. It stops at a position that isn't marked as lost,
-  just before one that is.
-- Rescue only acts in a position that's marked as lost, and hint only names a move in one that
-  isn't. Both are refused once the level is won.
-
-**What all the proofs leave out.** They don't cover reading a level's picture or a typed line,
-numbering the spots, or anything that's printed, such as the list of moves, the words of a refusal,
-or the letter and number in a hint. "Three" above is the constant `min_bubbles`, whose value is only
-tested.
+The proofs don't cover reading a level's picture or a typed line, numbering the spots, or anything
+that's printed, such as the list of moves or the letter and number in a hint. They take the "three"
+from a constant, whose value they don't check.
 
 ## What's only tested
-- That the proved rules are the right ones. A model swings real discs about each other, and sails
-  the food on compass bearings. It has to agree with the game all through random play.
-- The screen. In random play, the picture, the spots' numbers, the list of moves, the counts and the
-  words of each reason are read back and compared with the game, after moves and after undo.
-- That a typed letter and number move that bubble to that spot, that no two bubbles share a letter,
-  and that `min_bubbles` is three.
-- That each command that the game suggests works, and that a hint's words are read back as the move
-  that it names. That's tried for every move in every position, each with one set of letters.
-- That each level can be won, and in no fewer moves than its par. A solver tries every move.
-- That a position is marked as lost exactly when it can't be won, so that rescue finds the last one
-  that can, and that a hint starts a shortest win, gives its length and breaks ties by letter and
-  spot. The tests check all 46,964 positions of the seven levels, each with one set of letters, and
-  ask for a plain hint and one for each bubble.
-- The words of warnings, rescues and hints, and which answer comes first when a hint is refused. In
-  random play, a rescue has to match that many undos, and typing a mix of plain and bubbles' hints
-  has to win in just the moves that were promised.
-- That no level takes a second to start, and that 1,000 commands on level 7 take under ten.
-- Reading a level's picture, which sets each arrow's direction and the order in which food drifts.
-- Reading what's typed, the choice of level, and color.
+Run `stet test --scripts` to test the rest.
 
-## What's checked as it runs
-A level is checked as it starts. Its raft has to be in one piece, everything has to be in safe water
-with a cell to itself, and no food may touch the raft. The tests start all seven.
+- **The proved rules are the right ones.** A separate model swings real discs about each other and
+  sails the food by compass. It has to agree with the game all through random play.
+- **The game knows which positions are lost, and how far the others are from a win.** So each par,
+  each warning, how far a rescue goes, and that hints give a shortest win are only tested. The tests
+  try all 46,964 positions of the seven levels, each with one set of letters, and every hint in
+  each.
+- **The screen shows the game, and a typed line does what it says.** A random player reads each
+  reply back and compares it with the game. Other tests cover color, the reading of levels'
+  pictures, and the example above.
+- **The rest of the program doesn't crash, and is quick.** No level takes a second to start, and
+  1,000 commands on level 7 take under ten seconds in all.
+
+One thing is checked as the game runs. When a level starts, its raft has to be in one piece,
+everything has to be in safe water with a cell to itself, and no food may touch the raft. The tests
+start all seven.

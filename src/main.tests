@@ -36,3 +36,14 @@ test "there's only color on a terminal, and NO_COLOR turns it off" with scenario
       .contains("\u{1b}")
   })
 }
+
+const readme: [u8] = embed "../README.md"
+
+test "the example in README.md runs as it's shown" with scenarios {
+  example = readme.utf8_lossy().split_text("```\n")[1].lines()
+  typed = example.filter_map(line => line.strip_prefix("> ")).join("\n")
+  printed = example.filter(line => not line.starts_with("> ")).join("\n")
+  on_simulated_machine(() => {
+    expect run_command("", input: typed).stdout == "{printed}\n\n"
+  })
+}
