@@ -18,7 +18,9 @@ pub type Command =
 // No command has a one-letter form, since a letter names a bubble.
 pub fn parse(line: Str) -> Command? {
   typed = line.upper_ascii()
-  match typed.words().list() {
+  if typed.has(',') { return parse_roll_with_ending(typed) }
+  words = typed.words().list()
+  match words {
     [] | ["LOOK"] => :look
     ["WAIT"] => :wait
     ["HINT"] => :hint(none)
@@ -32,28 +34,25 @@ pub fn parse(line: Str) -> Command? {
     ["HELP"] | ["?"] => :help
     ["QUIT"] => :quit
     [word] if word.size == 1 => :ask(try letter(word))
-    else => parse_roll(typed)
+    else => parse_roll(words)
   }
 }
 
-// `typed` is in capitals.
-fn parse_roll(typed: Str) -> Command? {
-  match (try without_pop_ending(typed)).words().list() {
+// `words` are in capitals.
+fn parse_roll(words: [Str]) -> Command? {
+  match words {
     [word] => :roll(try letter(word.first_bytes(1)), try number(word[1..]))
     [bubble, spot] | [bubble, "TO", spot] => :roll(try letter(bubble), try number(spot))
     else => none
   }
 }
 
-// A hint may end a roll with ", and let it pop", so the player may too. Returns none if there's a
-// comma that doesn't begin that ending, right after the spot.
-fn without_pop_ending(typed: Str) -> Str? {
-  (roll, some(ending)) = typed.cut(',') else return typed
-  if roll == roll.trim_end() and ending.words().list() is ["AND", "LET", "IT", "POP"] {
-    roll
-  } else {
-    none
-  }
+// A hint may end a roll with ", and let it pop", so the player may too.
+fn parse_roll_with_ending(typed: Str) -> Command? {
+  (roll, ending) = typed.cut(',')
+  if roll != roll.trim_end() { return none }  // The comma comes right after the spot.
+  if (try ending).words().list() is not ["AND", "LET", "IT", "POP"] { return none }
+  parse_roll(roll.words().list())
 }
 
 fn letter(word: Str) -> Char? {
