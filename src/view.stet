@@ -79,8 +79,7 @@ fn snail_perch(bubbles: [Bubble]) -> Bubble {
   ) else panic("a raft has bubbles")
 }
 
-// This measures in half cells, as x does. Rows of hexagons are √3 half cells apart, which gives
-// the 3.
+// This measures in half cells, as x does, and rows of hexagons are √3 half cells apart.
 fn squared_distance(a: Cell, b: Cell) -> Int { (a.x - b.x).pow(2) + 3 * (a.y - b.y).pow(2) }
 
 fn line_of(marks: [Mark], has_color: Bool) -> Text {
