@@ -170,12 +170,12 @@ in src/game.stet, src/session.stet and src/hint.stet.
 - **Food drifts and is eaten as the rules say.**
 - **Undo is exact.** Any counted move can be taken back, and a game that you left comes back as
   described above.
-- **A hint is safe.** Its move is one that's allowed, and for `hint b` it's a roll of B. It changes
-  nothing but the counting of hints, which goes as described above.
+- **A hint is safe.** The move that's chosen for it is allowed, and for `hint b` it's a roll of B.
+  Asking changes nothing but the counting of hints, which goes as described above.
 - **A rescue does what some number of undos would.** It stops at a position that the game hasn't
   marked as lost, just before one that it has.
-- **Working out a move always ends, and can't crash,** short of running out of memory or counting
-  2^56 moves.
+- **Working out a roll, a wait or a bubble's moves always ends, and can't crash,** short of running
+  out of memory or counting 2^56 moves.
 
 The proofs don't cover reading a level's picture or a typed line, numbering the spots, or anything
 that's printed, such as the list of moves or the letter and number in a hint. They take the "three"
@@ -192,7 +192,7 @@ Run `stet test --scripts` to test the rest.
   each.
 - **The screen shows the game, and a typed line does what it says.** A random player reads each
   reply back and compares it with the game. Other tests cover color, the reading of levels'
-  pictures, and the example above.
+  pictures, the example above, and that no two bubbles share a letter.
 - **The rest of the program doesn't crash, and is quick.** No level takes a second to start, and
   1,000 commands on level 7 take under ten seconds in all.
 
